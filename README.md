@@ -1,0 +1,3 @@
+# Where to Dig the Well
+
+A full-screen terminal game of finding groundwater on a small budget.

@@ -1,0 +1,31 @@
+// The valley is divided into square plots. Their number doesn't depend on the terminal's size, so
+// resizing the window can't change a game.
+
+pub const columns = 40
+pub const rows = 20
+pub const plot_count = columns * rows
+
+pub type Column = Int where 0 <= it < columns
+pub type Row = Int where 0 <= it < rows
+pub data Plot { column: Column, row: Row }
+
+pub const center = Plot { column: columns / 2, row: rows / 2 }
+
+pub table Direction | across: Int | down: Int {
+  north             | 0           | -1
+  south             | 0           | 1
+  west              | -1          | 0
+  east              | 1           | 0
+}
+
+// Stops at the edge of the valley.
+pub fn Plot.moved(self, direction: Direction, steps: u8) -> Plot {
+  Plot {
+    column: (@column + direction.across * steps).clamp(0, columns - 1),
+    row: (@row + direction.down * steps).clamp(0, rows - 1),
+  }
+}
+
+expect center.moved(:north, 1) == Plot { column: 20, row: 9 }
+expect center.moved(:east, 5) == Plot { column: 25, row: 10 }
+expect center.moved(:west, 99).moved(:south, 99) == Plot { column: 0, row: 19 }
