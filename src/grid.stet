@@ -26,6 +26,32 @@ pub fn Plot.moved(self, direction: Direction, steps: u8) -> Plot {
   }
 }
 
+pub fn Plot.distance_to(self, other: Plot) -> F64 {
+  across = other.column - @column
+  down = other.row - @row
+  F64(across * across + down * down).sqrt()
+}
+
+// Every plot, in reading order.
+pub const plots: List<Plot> = List.filled_by(plot_count, at => plot_at(at))
+
+fn plot_at(at: Size) -> Plot { Plot { column: at % columns, row: at / columns } }
+
+// A value for each plot.
+pub type Grid<T> { pub readonly values: List<T> } where values.size == plot_count
+
+pub fn Grid.of<T>(value_at: fn(Plot) -> T) -> Grid<T> {
+  Grid { values: List.filled_by(plot_count, at => value_at(plot_at(at))) }
+}
+
+pub fn Grid.at<T: Copy>(self, plot: Plot) -> T { @values[plot.row * columns + plot.column] }
+
+test "a grid gives each plot its own value" {
+  own = Grid.of(plot => plot)
+  expect Set.of(plots).size == plot_count and plots.all(plot => own.at(plot) == plot)
+}
+
+expect center.distance_to(Plot { column: 23, row: 6 }) == 5.0
 expect center.moved(:north, 1) == Plot { column: 20, row: 9 }
 expect center.moved(:east, 5) == Plot { column: 25, row: 10 }
 expect center.moved(:west, 99).moved(:south, 99) == Plot { column: 0, row: 19 }

@@ -1,0 +1,13 @@
+// Depths are whole decimeters, so a reading, the map and the score all use the number that the
+// player sees.
+
+pub const per_meter = 10
+pub const deepest = 80 * per_meter
+
+// How far the water lies below the surface.
+pub type Depth = Int where 0 <= it <= deepest
+
+pub fn text(decimeters: Size) -> Text { "{decimeters / per_meter}.{decimeters % per_meter} m" }
+
+expect text(0) == "0.0 m"
+expect text(237) == "23.7 m"

@@ -1,0 +1,55 @@
+// Returns the largest change in depth from one plot to the next.
+fn steepest_slope(water: Grid<Depth>) -> Int {
+  var steepest = 0
+  for plot in grid.plots {
+    for direction in [Direction.east, :south] {
+      steepest = max(steepest, (water.at(plot.moved(direction, 1)) - water.at(plot)).abs())
+    }
+  }
+
+  steepest
+}
+
+// Returns the largest change in slope from one plot to the next, which a spike or a crease has.
+fn sharpest_bend(water: Grid<Depth>) -> Int {
+  var sharpest = 0
+  for plot in grid.plots {
+    for direction in [Direction.east, :south] {
+      (next, last) = (plot.moved(direction, 1), plot.moved(direction, 2))
+      if next == last { continue }
+      sharpest = max(sharpest, (water.at(plot) - 2 * water.at(next) + water.at(last)).abs())
+    }
+  }
+
+  sharpest
+}
+
+test "the water is smooth, and is shallow in some places and deep in others" (number: u32) {
+  valley = generate(number)
+  expect steepest_slope(valley.water) <= 80 and sharpest_bend(valley.water) <= 25
+  expect 40 <= valley.water.at(valley.best_site()) <= 120
+  expect valley.water.values.any(reading => reading >= 620)
+  expect valley.water.values.all(reading => reading >= valley.water.at(valley.best_site()))
+}
+
+test "a cliff or a spike in the water isn't smooth" {
+  expect is_smooth(Grid.of(plot => Depth(20 * plot.column)))
+  expect not is_smooth(Grid.of(plot => Depth(if plot.row < 19 { 100 } else { 200 })))
+  expect not is_smooth(Grid.of(plot => Depth(if plot == grid.center { 120 } else { 100 })))
+}
+
+test "every valley has the same share of each kind of ground" (number: u32) {
+  ground = generate(number).ground.values
+  expect Ground.all.map(kind => ground.count(here => here == kind)) == [440, 200, 160]
+}
+
+test "a number always gives the same valley, and the next number gives another" {
+  expect generate(7) == generate(7)
+  expect generate(7).water != generate(8).water and generate(7).ground != generate(8).ground
+}
+
+test "the best site can be in any quarter of the valley" {
+  sites = List.filled_by(100, number => generate(u32(number)).best_site())
+  quarter = each((false, false), (false, true), (true, false), (true, true))
+  expect sites.count(site => (site.column < 20, site.row < 10) == quarter) >= 15
+}
