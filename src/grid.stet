@@ -37,6 +37,8 @@ pub const plots: List<Plot> = List.filled_by(plot_count, at => plot_at(at))
 
 fn plot_at(at: Size) -> Plot { Plot { column: at % columns, row: at / columns } }
 
+fn Plot.index(self) -> Size { @row * columns + @column }
+
 // A value for each plot.
 pub type Grid<T> { pub readonly values: List<T> } where values.size == plot_count
 
@@ -44,7 +46,9 @@ pub fn Grid.of<T>(value_at: fn(Plot) -> T) -> Grid<T> {
   Grid { values: List.filled_by(plot_count, at => value_at(plot_at(at))) }
 }
 
-pub fn Grid.at<T: Copy>(self, plot: Plot) -> T { @values[plot.row * columns + plot.column] }
+pub fn Grid.at<T: Copy>(self, plot: Plot) -> T { @values[plot.index()] }
+
+pub fn Grid.set<T>(edit self, plot: Plot, take value: T) { @values[plot.index()] = value }
 
 test "a grid gives each plot its own value" {
   own = Grid.of(plot => plot)
