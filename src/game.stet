@@ -1,0 +1,119 @@
+// The rules: what drilling costs, what the player may know, and how the well is scored.
+import ./depth { Depth }
+import ./grid { Grid, Plot }
+import ./survey { Sample }
+import ./valley { Ground, Valley }
+
+pub const budget = 800
+pub const points_per_meter = 20
+pub const dollars_per_point = 2
+
+pub type Dollars = Int where 0 <= it <= budget
+
+pub table price(ground: Ground) -> Dollars {
+  :soil   => 100
+  :gravel => 150
+  :rock   => 250
+}
+
+claim 0 < price(:soil) < price(:gravel) < price(:rock)
+
+// The valley is private, so the water can be seen only by drilling, or from the outcome.
+pub type Game {
+  valley: Valley,
+  pub readonly money: Dollars = budget,
+  pub readonly boreholes: List<Sample> = [],
+  pub readonly well: Plot? = none,
+}
+  // Nothing that the player does moves the water or the rock.
+  claim every method { @valley == old @valley }
+  // A borehole reads the true depth.
+  claim every borehole in @boreholes { borehole.depth == @valley.water.at(borehole.plot) }
+  // Each borehole is paid for once, and nothing else costs money.
+  claim survey.has_distinct_plots(@boreholes)
+  claim @money == budget - @boreholes.sum(borehole => price(@valley.ground.at(borehole.plot)))
+
+pub type Refusal = well_is_dug | already_drilled | too_expensive
+
+pub fn Game.new(take valley: Valley) -> Game { Game { valley } }
+
+pub fn Game.ground_at(self, plot: Plot) -> Ground { @valley.ground.at(plot) }
+
+pub fn Game.price_at(self, plot: Plot) -> Dollars { price(@ground_at(plot)) }
+
+// Returns why this plot can't be drilled, or none if it can.
+pub fn Game.refusal(self, plot: Plot) -> Refusal? {
+  if @well is not none { return :well_is_dug }
+  if @boreholes.any(borehole => borehole.plot == plot) { return :already_drilled }
+  if @price_at(plot) > @money { return :too_expensive }
+  none
+}
+
+pub fn Game.drill(edit self, plot: Plot) -> Depth {
+  spec is_new = every borehole in old @boreholes { borehole.plot != plot }
+  claim succeeds == (old @well is none and is_new and @price_at(plot) <= old @money)
+  claim if succeeds {
+    @boreholes == old @boreholes + [Sample { plot, depth: result }]
+      and @money == old @money - @price_at(plot)
+      and @well is none
+  }
+
+  claim if fails { self == old self }
+
+  if @refusal(plot) is some(reason) { fail reason }
+  reading = @valley.water.at(plot)
+  @money -= @price_at(plot)
+  @boreholes.push(Sample { plot, depth: reading })
+  reading
+}
+
+// The well is already paid for, so it can be dug on any ground and with no money left.
+pub fn Game.dig_well(edit self, plot: Plot) {
+  claim succeeds == (old @well is none)
+  claim self == if succeeds { Game { ..old self, well: plot } } else { old self }
+
+  if @well is not none { fail Refusal.well_is_dug }
+  @well = plot
+}
+
+pub data Score { for_depth: Size, for_money: Size }
+
+pub fn Score.total(self) -> Int { @for_depth + @for_money }
+
+pub fn score(well_depth: Depth, money: Dollars) -> Score {
+  Score {
+    for_depth: (depth.deepest - well_depth) * points_per_meter / depth.per_meter,
+    for_money: money / dollars_per_point,
+  }
+}
+
+// Every price is a multiple of $50, so that's the least by which two purses can differ.
+pub proof fn better_play_scores_more(shallow: Depth, deep: Depth, less: Dollars, more: Dollars) {
+  claim if shallow < deep { score(shallow, less).total() > score(deep, less).total() }
+  claim if less + 50 <= more { score(deep, more).total() > score(deep, less).total() }
+}
+
+claim every ground: Ground { price(ground) % 50 == 0 }
+
+pub data Outcome { water: Grid<Depth>, well: Sample, best: Sample, score: Score }
+
+// Reveals the water, but only once the well is dug.
+pub fn Game.outcome(self) -> Outcome? {
+  claim (result is none) == (@well is none)
+  claim if result is some(outcome) {
+    outcome.water == @valley.water
+      and outcome.well.plot == @well
+      and outcome.well.depth == outcome.water.at(outcome.well.plot)
+      and outcome.score == score(outcome.well.depth, @money)
+  }
+
+  well = @sample_at(try @well)
+  Outcome {
+    water: @valley.water,
+    well,
+    best: @sample_at(@valley.best_site()),
+    score: score(well.depth, @money),
+  }
+}
+
+fn Game.sample_at(self, plot: Plot) -> Sample { Sample { plot, depth: @valley.water.at(plot) } }
