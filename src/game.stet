@@ -6,7 +6,7 @@ import ./valley { Ground, Valley }
 
 pub const budget = 800
 pub const points_per_meter = 20
-pub const dollars_per_point = 2
+pub const dollars_per_point = 5
 
 pub type Dollars = Int where 0 <= it <= budget
 

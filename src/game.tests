@@ -38,6 +38,6 @@ test "the well reveals the water, sets the score and ends the game" {
     water: sloping_valley().water,
     well: Sample { plot: at(5, 4), depth: 154 },
     best: Sample { plot: at(0, 0), depth: 100 },
-    score: Score { for_depth: 1292, for_money: 350 },
+    score: Score { for_depth: 1292, for_money: 140 },
   }
 }
