@@ -10,7 +10,14 @@ import ./app { App }
 import ./view
 
 // Drill a few test boreholes, and then choose where to dig the village's well.
-data Options is cli.Cli {}
+data Options {
+  valley: u32?,  // play valley N, and not a random one
+}
+
+Options is cli.Cli { valley as "--valley N" }
+
+// A random valley has a number that's short enough to pass on to a friend.
+const random_valley_count = 100_000
 
 // How long the program has to finish after a signal such as SIGTERM.
 const time_to_stop = 5s
@@ -29,8 +36,8 @@ fn run_on_screen(edit app: App) -> ui.Ending {
 }
 
 fn main() -> u8 {
-  _ = cli.read<Options>("well") catch e { return cli.report(e) }
-  var app = App.new()
+  options = cli.read<Options>("well") catch e { return cli.report(e) }
+  var app = App.new(options.valley else u32(Random.below(random_valley_count)))
   ending = run_on_screen(edit app) catch e {
     return io.report(1, "well: can't use the terminal: {e}")
   }

@@ -3,6 +3,7 @@ import extra/term_ui as ui
 import extra/tui { Key }
 import ./app { App }
 import ./grid { Direction }
+import ./map
 
 // How many plots the rig moves while Shift is held.
 const long_move = 5
@@ -16,11 +17,17 @@ table movement_keys(direction: Direction) -> (Key, Char, Char) {
 
 // This runs again after every key, so the state may change only inside a handler.
 pub fn show(edit app: App) {
-  ui.spacer()
-  ui.label(" Plot {app.rig.column + 1},{app.rig.row + 1}")
+  ui.label(" Valley {app.valley_number}")
+  ui.canvas((edit frame) => map.draw(edit frame, app.game, none, app.rig))
+  ui.label(" {describe_plot(app)}")
   ui.label(" arrows move  q quit")
   handle_movement(edit app)
   if ui.is_pressed(:char('q')) { ui.quit() }
+}
+
+fn describe_plot(app: App) -> Text {
+  ground = "{app.game.ground_at(app.rig).name}, ${app.game.price_at(app.rig)} to drill"
+  "Plot {app.rig.column + 1},{app.rig.row + 1}: {ground}."
 }
 
 fn handle_movement(edit app: App) {

@@ -1,0 +1,44 @@
+import extra/tui { Color }
+import ./fixtures { sloping_valley }
+
+fn drawn(size: (Int, Int), game: Game, shading: Shading?) -> Frame {
+  var frame = Frame.new(size)
+  draw(edit frame, game, shading, grid.center)
+  frame
+}
+
+fn backgrounds(frame: Frame, row: Int) -> List<Color> {
+  frame.runs()[row].flat_map(run => List.filled(run.text.char_count(), run.style.background))
+}
+
+test "the map shows rock, gravel and the rig" {
+  lines = drawn((80, 20), Game.new(sloping_valley()), none).text().lines().map(line => "{line}")
+  expect lines[0].count("▲") == 40 and lines[1].count("·") == 40 and lines[2].is_blank()
+  expect lines[10].find('+') == 41
+}
+
+test "shading fills the frame, and runs through every band in order" {
+  values = Grid.of(plot => plot.column * 800 / 39)
+  frame = drawn((200, 50), Game.new(sloping_valley()), Shading { scale: :depth, values })
+  var colors = backgrounds(frame, 49)
+  expect colors.size == 200
+  colors.dedup()
+  expect colors == List.filled_by(palette.band_count, band => Scale.depth.color_of(band).color())
+}
+
+test "interpolation keeps each plot's own value, and blends between plots" (plot: Plot) {
+  values = Grid.of(each_plot => 10 * each_plot.column + 100 * each_plot.row)
+  expect interpolate(values, F64(plot.column), F64(plot.row)) == F64(values.at(plot))
+  expect interpolate(values, 1.5, 2.25) == 240.0
+  expect interpolate(values, -0.4, 19.4) == 1900.0
+}
+
+test "a plot is drawn on its own ground, if there's a cell for each" (
+  plot: Plot,
+  extra_columns: u8,
+  extra_rows: u8,
+) {
+  frame = Frame.new((grid.columns + Int(extra_columns), grid.rows + Int(extra_rows)))
+  (column, row) = cell_of(frame, plot)
+  expect plot_of(frame, column, row) == plot
+}
