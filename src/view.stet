@@ -1,12 +1,16 @@
 // What the screen shows, and what each key does.
 import extra/term_ui as ui
-import extra/tui { Key }
-import ./app { App }
-import ./grid { Direction }
-import ./map
+import extra/tui { Key, Style }
+import ./app { App, Layer }
+import ./grid { Direction, Grid }
+import ./map { Shading }
+import ./status
 
 // How many plots the rig moves while Shift is held.
 const long_move = 5
+
+const muted = Style { dim: true }
+const selected = Style { reverse: true, bold: true }
 
 table movement_keys(direction: Direction) -> (Key, Char, Char) {
   :north => (:up, 'k', 'K')
@@ -17,17 +21,38 @@ table movement_keys(direction: Direction) -> (Key, Char, Char) {
 
 // This runs again after every key, so the state may change only inside a handler.
 pub fn show(edit app: App) {
-  ui.label(" Valley {app.valley_number}")
-  ui.canvas((edit frame) => map.draw(edit frame, app.game, none, app.rig))
-  ui.label(" {describe_plot(app)}")
-  ui.label(" arrows move  q quit")
+  shading = shading_for(app)
+  header(app)
+  ui.canvas((edit frame) => map.draw(edit frame, app.game, shading, app.rig))
+  ui.label(" {status.line(app)}", style: Style { bold: app.notice is not none })
+  ui.label(" arrows move  d drill  v switch map  q quit", style: muted)
+
   handle_movement(edit app)
+  if ui.is_pressed(:char('d')) or ui.is_pressed(:char(' ')) { app.drill() }
+  if ui.is_pressed(:char('v')) or ui.is_pressed(:tab) { app.switch_layer() }
   if ui.is_pressed(:char('q')) { ui.quit() }
 }
 
-fn describe_plot(app: App) -> Text {
-  ground = "{app.game.ground_at(app.rig).name}, ${app.game.price_at(app.rig)} to drill"
-  "Plot {app.rig.column + 1},{app.rig.row + 1}: {ground}."
+fn shading_for(app: App) -> Shading? {
+  estimates = try app.estimates()
+  match app.layer {
+    :estimate => Shading { scale: :depth, values: Grid.of(plot => Int(estimates.at(plot).depth)) }
+    :uncertainty => Shading {
+      scale: :uncertainty,
+      values: Grid.of(plot => Int(estimates.at(plot).uncertainty)),
+    }
+  }
+}
+
+fn header(app: App) {
+  ui.row(padding: (1, 0), () => {
+    for layer in Layer.all {
+      ui.label(" {layer.title} ", style: if layer == app.layer { selected } else { muted })
+    }
+
+    ui.label("Valley {app.valley_number}", style: muted, align: :center, width: :fill)
+    ui.label("${app.game.money} left", style: Style { bold: true })
+  })
 }
 
 fn handle_movement(edit app: App) {

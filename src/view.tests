@@ -1,13 +1,18 @@
 // A Session runs the view with no terminal.
+import extra/tui { Frame }
 import ./fixtures { sloping_valley }
+import ./valley { Valley }
 
-// Returns the text on the screen after these keys are typed.
-fn screen_after(keys: Str) -> Text {
-  var app = App.in_valley(1, sloping_valley()), session = ui.Session.new((80, 24))
+fn frame_after(keys: Str, land: Valley = sloping_valley(), size: (Int, Int) = (80, 24)) -> Frame {
+  var app = App.in_valley(1, land), session = ui.Session.new(size)
   session.send_keys(keys)
-  frame = session.render((edit provider) => with ui.View = edit provider { show(edit app) })
-  frame.text()
+  session.render((edit provider) => with ui.View = edit provider { show(edit app) })
 }
+
+fn screen_after(keys: Str) -> Text { frame_after(keys).text() }
+
+// Returns the colors and symbols of the map alone.
+fn map_after(keys: Str) -> List<List<tui.Run>> { copy frame_after(keys).runs()[1..21] }
 
 test "arrows and letters move the rig, and Shift moves it further" {
   (keys, plot) = each(
@@ -29,4 +34,31 @@ test "the status line names the ground under the rig, and its price" {
   expect screen_after("").contains("soil, $100 to drill")
   expect screen_after("KKj").contains("gravel, $150 to drill")
   expect screen_after("KK").contains("rock, $250 to drill")
+}
+
+test "drilling takes the money and reports the reading" {
+  expect screen_after("").contains("$800 left") and screen_after("").contains("no estimate")
+  expect screen_after("d").contains("$700 left") and screen_after("d").contains("Water at 31.0 m.")
+  expect screen_after("dlh").contains("soil, drilled. Water at 31.0 m ± 0.0 m.")
+  expect screen_after("dl").contains("Water at 31.0 m ± 2.1 m.")
+  expect screen_after("dh ").contains("30.0 m, where the map said 31.0 m ± 2.1 m. Your best yet!")
+  expect not screen_after("dl ").contains("best yet")
+}
+
+test "a refusal says why, and costs nothing" {
+  expect screen_after("dd").contains("already drilled") and screen_after("dd").contains("$700 left")
+  expect screen_after("KKdldldld").contains("It costs $250 to drill here, and you have $50.")
+}
+
+test "v and Tab switch between the two maps" {
+  expect ui.highlighted_text(frame_after("d")).contains("Estimate")
+  expect ui.highlighted_text(frame_after("dv")).contains("Uncertainty")
+  expect map_after("dv") != map_after("d")
+  expect map_after("d\t") == map_after("dv") and map_after("dvv") == map_after("d")
+}
+
+test "each sample recolors both maps, even far from the rig" {
+  layer = each("", "v")
+  expect map_after("{layer}d")[18] != map_after(layer)[18]
+  expect map_after("{layer}dHHd")[18] != map_after("{layer}dHH")[18]
 }
