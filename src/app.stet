@@ -2,12 +2,13 @@
 import ./depth { Depth }
 import ./game { Game, Refusal }
 import ./grid { Direction, Grid, Plot }
+import ./palette { Scale }
 import ./survey { Estimate }
 import ./valley { Valley }
 
-pub table Layer | title: Str {
-  estimate      | "Estimate"
-  uncertainty   | "Uncertainty"
+pub table Layer | title: Str    | scale: Scale {
+  estimate      | "Estimate"    | :depth
+  uncertainty   | "Uncertainty" | :uncertainty
 }
 
 // What came of the last attempt to drill. `expected` is what the map said beforehand.

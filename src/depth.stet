@@ -7,7 +7,9 @@ pub const deepest = 80 * per_meter
 // How far the water lies below the surface.
 pub type Depth = Int where 0 <= it <= deepest
 
-pub fn text(decimeters: Size) -> Text { "{decimeters / per_meter}.{decimeters % per_meter} m" }
+pub fn in_meters(decimeters: Size) -> Text { "{decimeters / per_meter}.{decimeters % per_meter}" }
+
+pub fn text(decimeters: Size) -> Text { "{in_meters(decimeters)} m" }
 
 expect text(0) == "0.0 m"
 expect text(237) == "23.7 m"

@@ -8,8 +8,6 @@ import ./valley { Ground }
 // What the map's colors show. The values are in decimeters.
 pub data Shading { scale: Scale, values: Grid<Int> }
 
-const rig_style = Style { color: :rgb(255, 255, 255), background: :rgb(215, 20, 30), bold: true }
-
 pub table ground_symbol(ground: Ground) -> Str {
   :soil   => " "
   :gravel => "·"
@@ -17,13 +15,10 @@ pub table ground_symbol(ground: Ground) -> Str {
 }
 
 // With no shading, it shows the bare ground.
-pub fn draw(edit frame: Frame, game: Game, shading: Shading?, rig: Plot) {
+pub fn draw(edit frame: Frame, game: Game, shading: Shading?) {
   for row in 0..frame.rows {
     for column in 0..frame.columns { draw_cell(edit frame, column, row, game, shading) }
   }
-
-  (column, row) = cell_of(frame, rig)
-  frame.put(column - 1, row, "[+]", rig_style)
 }
 
 // A cell is two pixels, one above the other, unless it has a symbol for the ground.
@@ -84,7 +79,7 @@ fn plot_of(frame: Frame, column: Int, row: Int) -> Plot {
 }
 
 // Returns the cell that's over the middle of a plot.
-fn cell_of(frame: Frame, plot: Plot) -> (Int, Int) {
+pub fn cell_of(frame: Frame, plot: Plot) -> (Int, Int) {
   (
     (2 * plot.column + 1) * frame.columns / (2 * grid.columns),
     (2 * plot.row + 1) * frame.rows / (2 * grid.rows),

@@ -3,7 +3,7 @@ import ./fixtures { sloping_valley }
 
 fn drawn(size: (Int, Int), game: Game, shading: Shading?) -> Frame {
   var frame = Frame.new(size)
-  draw(edit frame, game, shading, grid.center)
+  draw(edit frame, game, shading)
   frame
 }
 
@@ -11,10 +11,9 @@ fn backgrounds(frame: Frame, row: Int) -> List<Color> {
   frame.runs()[row].flat_map(run => List.filled(run.text.char_count(), run.style.background))
 }
 
-test "the map shows rock, gravel and the rig" {
+test "the map shows rock and gravel" {
   lines = drawn((80, 20), Game.new(sloping_valley()), none).text().lines().map(line => "{line}")
   expect lines[0].count("▲") == 40 and lines[1].count("·") == 40 and lines[2].is_blank()
-  expect lines[10].find('+') == 41
 }
 
 test "shading fills the frame, and runs through every band in order" {

@@ -3,7 +3,9 @@ import extra/term_ui as ui
 import extra/tui { Key, Style }
 import ./app { App, Layer }
 import ./grid { Direction, Grid }
+import ./legend
 import ./map { Shading }
+import ./marks { Mark }
 import ./status
 
 // How many plots the rig moves while Shift is held.
@@ -23,7 +25,12 @@ table movement_keys(direction: Direction) -> (Key, Char, Char) {
 pub fn show(edit app: App) {
   shading = shading_for(app)
   header(app)
-  ui.canvas((edit frame) => map.draw(edit frame, app.game, shading, app.rig))
+  ui.canvas((edit frame) => {
+    map.draw(edit frame, app.game, shading)
+    marks.draw(edit frame, marks_for(app), app.rig)
+  })
+
+  ui.canvas(height: :fixed(1), (edit frame) => legend.draw(edit frame, app.layer.scale))
   ui.label(" {status.line(app)}", style: Style { bold: app.notice is not none })
   ui.label(" arrows move  d drill  v switch map  q quit", style: muted)
 
@@ -35,14 +42,15 @@ pub fn show(edit app: App) {
 
 fn shading_for(app: App) -> Shading? {
   estimates = try app.estimates()
-  match app.layer {
-    :estimate => Shading { scale: :depth, values: Grid.of(plot => Int(estimates.at(plot).depth)) }
-    :uncertainty => Shading {
-      scale: :uncertainty,
-      values: Grid.of(plot => Int(estimates.at(plot).uncertainty)),
-    }
+  values = match app.layer {
+    :estimate => Grid.of(plot => Int(estimates.at(plot).depth))
+    :uncertainty => Grid.of(plot => Int(estimates.at(plot).uncertainty))
   }
+
+  Shading { scale: app.layer.scale, values }
 }
+
+fn marks_for(app: App) -> List<Mark> { app.game.boreholes.map(site => Mark { symbol: "●", site }) }
 
 fn header(app: App) {
   ui.row(padding: (1, 0), () => {

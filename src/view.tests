@@ -62,3 +62,14 @@ test "each sample recolors both maps, even far from the rig" {
   expect map_after("{layer}d")[18] != map_after(layer)[18]
   expect map_after("{layer}dHHd")[18] != map_after("{layer}dHH")[18]
 }
+
+test "the map marks the rig, and each borehole with its reading" {
+  expect screen_after("").lines()[11].find('+') == 41
+  expect screen_after("dHHdK").contains("●31.0") and screen_after("dHHdK").contains("●21.0")
+}
+
+test "the legend has the scale of the map that's shown, and the prices" {
+  expect screen_after("").contains("0 m     20 m    40 m    60 m")
+  expect screen_after("v").contains("±0 m    ±8 m    ±16 m   ±24 m")
+  expect screen_after("").contains("soil $100  · gravel $150  ▲ rock $250")
+}

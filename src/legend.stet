@@ -1,0 +1,32 @@
+// The row that says what the map's colors and symbols mean.
+import extra/tui { Frame, Style }
+import ./depth
+import ./game
+import ./map
+import ./palette { Scale }
+import ./valley { Ground }
+
+const bands_per_tick = 8
+
+pub fn draw(edit frame: Frame, scale: Scale) {
+  for band in 0..palette.band_count {
+    tick = band / bands_per_tick * bands_per_tick
+    label = tick_label(scale, tick).char_list()
+    char = label.get(band - tick) else ' '
+    frame.put(1 + band, 0, "{char}", scale.color_of(band).as_background(100))
+  }
+
+  frame.put(palette.band_count + 3, 0, Ground.all.map(price_label).join("  "), Style {})
+}
+
+fn tick_label(scale: Scale, band: palette.Band) -> Text {
+  meters = scale.top * band / palette.band_count / depth.per_meter
+  match scale {
+    :depth => "{meters} m"
+    :uncertainty => "±{meters} m"
+  }
+}
+
+fn price_label(ground: Ground) -> Text {
+  "{map.ground_symbol(ground)} {ground.name} ${game.price(ground)}"
+}
