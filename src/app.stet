@@ -9,10 +9,14 @@ import ./valley { Valley }
 pub table Layer | title: Str    | scale: Scale {
   estimate      | "Estimate"    | :depth
   uncertainty   | "Uncertainty" | :uncertainty
+  truth         | "True depth"  | :depth
 }
 
-// What came of the last attempt to drill. `expected` is what the map said beforehand.
-pub type Notice = struck(reading: Depth, expected: Estimate?) | refused(Refusal)
+// What came of the last attempt to drill or dig. `expected` is what the map said beforehand.
+pub type Notice = struck(reading: Depth, expected: Estimate?) | well_dug | refused(Refusal)
+
+// Something that takes the next key.
+pub type Prompt = confirm_well
 
 pub type App {
   pub readonly valley_number: u32,
@@ -20,6 +24,7 @@ pub type App {
   pub readonly rig: Plot = grid.center,
   pub readonly layer: Layer = :estimate,
   pub readonly notice: Notice? = none,
+  pub readonly prompt: Prompt? = none,
 }
 
 pub fn App.new(valley_number: u32) -> App {
@@ -30,6 +35,8 @@ pub fn App.in_valley(valley_number: u32, take land: Valley) -> App {
   App { valley_number, game: Game.new(land) }
 }
 
+pub fn App.is_over(self) -> Bool { @game.well is not none }
+
 // This is quick enough to work out for every frame, so there's no cache to go stale.
 pub fn App.estimates(self) -> Grid<Estimate>? { survey.estimate(@game.boreholes) }
 
@@ -38,10 +45,16 @@ pub fn App.move_rig(edit self, direction: Direction, steps: u8) {
   @notice = none
 }
 
+// The maps that can be shown now.
+pub fn App.layers(self) -> List<Layer> {
+  Layer.all.filter(layer => layer is not :truth or @is_over())
+}
+
 pub fn App.switch_layer(edit self) {
   @layer = match @layer {
     :estimate => :uncertainty
-    :uncertainty => :estimate
+    :uncertainty if @is_over() => :truth
+    :uncertainty | :truth => :estimate
   }
 }
 
@@ -54,3 +67,23 @@ pub fn App.drill(edit self) {
 
   @notice = :struck(reading, expected)
 }
+
+// There's only one well, so it takes a second key to dig it.
+pub fn App.propose_well(edit self) {
+  if @is_over() { @notice = :refused(:well_is_dug) } else { @prompt = :confirm_well }
+}
+
+pub fn App.close_prompt(edit self) { @prompt = none }
+
+pub fn App.dig_well(edit self) {
+  @prompt = none
+  @game.dig_well(@rig) catch reason {
+    @notice = :refused(reason)
+    return
+  }
+
+  @layer = :truth
+  @notice = :well_dug
+}
+
+pub fn App.start_next_valley(edit self) { self = App.new(@valley_number +% 1) }

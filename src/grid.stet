@@ -48,6 +48,8 @@ pub fn Grid.of<T>(value_at: fn(Plot) -> T) -> Grid<T> {
 
 pub fn Grid.at<T: Copy>(self, plot: Plot) -> T { @values[plot.index()] }
 
+pub fn Grid.map<T, R>(self, f: fn(T) -> R) -> Grid<R> { Grid { values: @values.map(f) } }
+
 pub fn Grid.set<T>(edit self, plot: Plot, take value: T) { @values[plot.index()] = value }
 
 test "a grid gives each plot its own value" {

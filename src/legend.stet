@@ -3,12 +3,13 @@ import extra/tui { Frame, Style }
 import ./depth
 import ./game
 import ./map
+import ./marks
 import ./palette { Scale }
 import ./valley { Ground }
 
 const bands_per_tick = 8
 
-pub fn draw(edit frame: Frame, scale: Scale) {
+pub fn draw(edit frame: Frame, scale: Scale, is_over: Bool) {
   for band in 0..palette.band_count {
     tick = band / bands_per_tick * bands_per_tick
     label = tick_label(scale, tick).char_list()
@@ -16,7 +17,13 @@ pub fn draw(edit frame: Frame, scale: Scale) {
     frame.put(1 + band, 0, "{char}", scale.color_of(band).as_background(100))
   }
 
-  frame.put(palette.band_count + 3, 0, Ground.all.map(price_label).join("  "), Style {})
+  symbols = if is_over {
+    "{marks.well} your well  {marks.best_site} best site  {marks.borehole} borehole"
+  } else {
+    Ground.all.map(price_label).join("  ")
+  }
+
+  frame.put(palette.band_count + 3, 0, symbols, Style {})
 }
 
 fn tick_label(scale: Scale, band: palette.Band) -> Text {

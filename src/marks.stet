@@ -8,6 +8,10 @@ import ./survey { Sample }
 const label_style = Style { color: :rgb(255, 255, 255), background: :rgb(25, 25, 30) }
 const rig_style = Style { color: :rgb(0, 0, 0), background: :rgb(255, 235, 0), bold: true }
 
+pub const borehole = "●"
+pub const well = "W"
+pub const best_site = "★"
+
 pub data Mark { symbol: Text, site: Sample }
 
 // Where marks share a cell, the earlier one is shown.

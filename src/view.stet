@@ -1,8 +1,8 @@
 // What the screen shows, and what each key does.
 import extra/term_ui as ui
 import extra/tui { Key, Style }
-import ./app { App, Layer }
-import ./grid { Direction, Grid }
+import ./app { App, Prompt }
+import ./grid { Direction, Plot }
 import ./legend
 import ./map { Shading }
 import ./marks { Mark }
@@ -30,37 +30,91 @@ pub fn show(edit app: App) {
     marks.draw(edit frame, marks_for(app), app.rig)
   })
 
-  ui.canvas(height: :fixed(1), (edit frame) => legend.draw(edit frame, app.layer.scale))
-  ui.label(" {status.line(app)}", style: Style { bold: app.notice is not none })
-  ui.label(" arrows move  d drill  v switch map  q quit", style: muted)
+  ui.canvas(
+    height: :fixed(1),
+    (edit frame) => legend.draw(edit frame, app.layer.scale, app.is_over()),
+  )
+  is_news = app.notice is not none or app.prompt is not none
+  ui.label(" {status.line(app)}", style: Style { bold: is_news })
+  ui.row(padding: (1, 0), style: muted, () => {
+    ui.label(key_hints(app), width: :fill)
+    ui.label("Valley {app.valley_number}")
+  })
 
-  handle_movement(edit app)
-  if ui.is_pressed(:char('d')) or ui.is_pressed(:char(' ')) { app.drill() }
-  if ui.is_pressed(:char('v')) or ui.is_pressed(:tab) { app.switch_layer() }
-  if ui.is_pressed(:char('q')) { ui.quit() }
+  if app.prompt is some(prompt) { answer_prompt(edit app, prompt) } else { handle_keys(edit app) }
 }
 
 fn shading_for(app: App) -> Shading? {
-  estimates = try app.estimates()
   values = match app.layer {
-    :estimate => Grid.of(plot => Int(estimates.at(plot).depth))
-    :uncertainty => Grid.of(plot => Int(estimates.at(plot).uncertainty))
+    :estimate => (try app.estimates()).map(estimate => Int(estimate.depth))
+    :uncertainty => (try app.estimates()).map(estimate => Int(estimate.uncertainty))
+    :truth => (try app.game.outcome()).water.map(reading => Int(reading))
   }
 
   Shading { scale: app.layer.scale, values }
 }
 
-fn marks_for(app: App) -> List<Mark> { app.game.boreholes.map(site => Mark { symbol: "●", site }) }
+fn marks_for(app: App) -> List<Mark> {
+  var all = List<Mark>()
+  if app.game.outcome() is some(outcome) {
+    all.push(Mark { symbol: marks.well, site: outcome.well })
+    all.push(Mark { symbol: marks.best_site, site: outcome.best })
+  }
+
+  for site in app.game.boreholes { all.push(Mark { symbol: marks.borehole, site }) }
+
+  // A plot gets one mark, so that its depth isn't written twice.
+  var seen = Set<Plot>()
+  all.filter(mark => seen.add(mark.site.plot))
+}
 
 fn header(app: App) {
   ui.row(padding: (1, 0), () => {
-    for layer in Layer.all {
+    for layer in app.layers() {
       ui.label(" {layer.title} ", style: if layer == app.layer { selected } else { muted })
     }
 
-    ui.label("Valley {app.valley_number}", style: muted, align: :center, width: :fill)
-    ui.label("${app.game.money} left", style: Style { bold: true })
+    ui.label(standing(app), style: Style { bold: true }, align: :right, width: :fill)
   })
+}
+
+fn standing(app: App) -> Text {
+  outcome = app.game.outcome() else return "${app.game.money} left"
+  score = outcome.score
+  "Score {score.total()}: {score.for_depth} depth + {score.for_money} money"
+}
+
+fn key_hints(app: App) -> Str {
+  if app.prompt is some(:confirm_well) {
+    return "y dig it, and end the survey  any other key: not yet"
+  }
+
+  if app.is_over() { return "arrows look  v switch map  n next valley  q quit" }
+  "arrows move  d drill  v switch map  w dig the well  q quit"
+}
+
+fn answer_prompt(edit app: App, prompt: Prompt) {
+  ui.intercept_keys(event => {
+    // Ctrl-C and Ctrl-Z have to keep working.
+    :key(key, mods) = event else return false
+    if mods.has_ctrl { return false }
+    if prompt is :confirm_well and key is :char('y' | 'Y') {
+      app.dig_well()
+    } else {
+      app.close_prompt()
+    }
+
+    true
+  })
+}
+
+fn handle_keys(edit app: App) {
+  handle_movement(edit app)
+  if ui.is_pressed(:char('d')) or ui.is_pressed(:char(' ')) { app.drill() }
+  if ui.is_pressed(:char('v')) or ui.is_pressed(:tab) { app.switch_layer() }
+  if ui.is_pressed(:char('w')) { app.propose_well() }
+  if app.is_over() and ui.is_pressed(:char('n')) { app.start_next_valley() }
+  if ui.is_pressed(:char('q')) { ui.quit() }
 }
 
 fn handle_movement(edit app: App) {

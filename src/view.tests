@@ -39,8 +39,8 @@ test "the status line names the ground under the rig, and its price" {
 test "drilling takes the money and reports the reading" {
   expect screen_after("").contains("$800 left") and screen_after("").contains("no estimate")
   expect screen_after("d").contains("$700 left") and screen_after("d").contains("Water at 31.0 m.")
-  expect screen_after("dlh").contains("soil, drilled. Water at 31.0 m ± 0.0 m.")
-  expect screen_after("dl").contains("Water at 31.0 m ± 2.1 m.")
+  expect screen_after("dlh").contains("soil, drilled. Estimated depth 31.0 m ± 0.0 m.")
+  expect screen_after("dl").contains("Estimated depth 31.0 m ± 2.1 m.")
   expect screen_after("dh ").contains("30.0 m, where the map said 31.0 m ± 2.1 m. Your best yet!")
   expect not screen_after("dl ").contains("best yet")
 }
@@ -72,4 +72,36 @@ test "the legend has the scale of the map that's shown, and the prices" {
   expect screen_after("").contains("0 m     20 m    40 m    60 m")
   expect screen_after("v").contains("±0 m    ±8 m    ±16 m   ±24 m")
   expect screen_after("").contains("soil $100  · gravel $150  ▲ rock $250")
+}
+
+test "w asks before it digs the well, and any key but y is a no" {
+  expect screen_after("dlhw").contains("Dig the well here? Estimated depth 31.0 m ± 0.0 m.")
+  expect screen_after("dlw{each("n", "w", "d", "l", "\r")}") == screen_after("dl")
+}
+
+test "the well reveals the water, the best site and the score" {
+  screen = screen_after("dHHwy")
+  expect screen.contains("Score 1320: 1180 depth + 140 money")
+  expect screen.contains("It will do. Your well is 21.0 m deep, and the best site is 10.0 m.")
+  expect screen.contains("[W]") and screen.contains("★10.0") and screen.contains("●31.0")
+  expect ui.highlighted_text(frame_after("dHHwy")).contains("True depth")
+  expect screen_after("dHHwyLLl").contains("True depth 32.0 m, estimated 31.0 m ± 2.1 m.")
+  expect screen_after("HHHHKKwy").contains("Perfect!")
+}
+
+test "the true map is shown only once the well is dug, and doesn't depend on the boreholes" {
+  expect not screen_after("dvv").contains("True depth")
+  expect map_after("dwy")[18] == map_after("wy")[18]
+  expect map_after("dwyv")[18] == map_after("d")[18] and map_after("dwy")[18] != map_after("d")[18]
+  expect map_after("dwyvvv") == map_after("dwy")
+}
+
+test "after the well, there's no more drilling or digging" {
+  screen = screen_after("wyl{each("d", "wy")}")
+  expect screen.contains("the survey is over") and screen.contains("Score 1140:")
+}
+
+test "n starts the next valley, but never in the middle of a game" {
+  expect screen_after("dn") == screen_after("d")
+  expect screen_after("dwyn").contains("Valley 2") and screen_after("dwyn").contains("$800 left")
 }
