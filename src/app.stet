@@ -16,7 +16,7 @@ pub table Layer | title: Str    | scale: Scale {
 pub type Notice = struck(reading: Depth, expected: Estimate?) | well_dug | refused(Refusal)
 
 // Something that takes the next key.
-pub type Prompt = confirm_well
+pub type Prompt = help | confirm_well
 
 pub type App {
   pub readonly valley_number: u32,
@@ -72,6 +72,8 @@ pub fn App.drill(edit self) {
 pub fn App.propose_well(edit self) {
   if @is_over() { @notice = :refused(:well_is_dug) } else { @prompt = :confirm_well }
 }
+
+pub fn App.open_help(edit self) { @prompt = :help }
 
 pub fn App.close_prompt(edit self) { @prompt = none }
 

@@ -38,6 +38,7 @@ fn run_on_screen(edit app: App) -> ui.Ending {
 fn main() -> u8 {
   options = cli.read<Options>("well") catch e { return cli.report(e) }
   var app = App.new(options.valley else u32(Random.below(random_valley_count)))
+  app.open_help()
   ending = run_on_screen(edit app) catch e {
     return io.report(1, "well: can't use the terminal: {e}")
   }

@@ -21,10 +21,16 @@ fn last_screen() -> Text {
 test "q quits, and the terminal is put back" {
   // If the q were lost, the program would rightly keep running.
   run_as_written()
-  Stdin.after(1s, "l")
+  Stdin.after(1s, " l")
   Stdin.after(2s, "q")
   expect main() == 0 and Terminal.mode is :normal
   expect last_screen().contains("Plot 22,11")
+}
+
+test "the instructions come first, and q quits from them" {
+  run_as_written()
+  Stdin.after(1s, "q")
+  expect main() == 0 and last_screen().contains("Press any key to play")
 }
 
 test "Ctrl-C isn't a success" {

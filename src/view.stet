@@ -3,6 +3,7 @@ import extra/term_ui as ui
 import extra/tui { Key, Style }
 import ./app { App, Prompt }
 import ./grid { Direction, Plot }
+import ./help
 import ./legend
 import ./map { Shading }
 import ./marks { Mark }
@@ -41,6 +42,7 @@ pub fn show(edit app: App) {
     ui.label("Valley {app.valley_number}")
   })
 
+  if app.prompt is some(:help) { help.show() }
   if app.prompt is some(prompt) { answer_prompt(edit app, prompt) } else { handle_keys(edit app) }
 }
 
@@ -79,9 +81,12 @@ fn header(app: App) {
 }
 
 fn standing(app: App) -> Text {
-  outcome = app.game.outcome() else return "${app.game.money} left"
-  score = outcome.score
-  "Score {score.total()}: {score.for_depth} depth + {score.for_money} money"
+  if app.game.outcome()?.score is some(score) {
+    return "Score {score.total()}: {score.for_depth} depth + {score.for_money} money"
+  }
+
+  can_drill = grid.plots.any(plot => app.game.refusal(plot) is none)
+  if can_drill { "${app.game.money} left" } else { "${app.game.money} left: time to dig the well" }
 }
 
 fn key_hints(app: App) -> Str {
@@ -89,8 +94,11 @@ fn key_hints(app: App) -> Str {
     return "y dig it, and end the survey  any other key: not yet"
   }
 
-  if app.is_over() { return "arrows look  v switch map  n next valley  q quit" }
-  "arrows move  d drill  v switch map  w dig the well  q quit"
+  if app.is_over() {
+    return "arrows look  v switch map  n next valley  ? help  q quit"
+  }
+
+  "arrows move  d drill  v switch map  w dig the well  ? help  q quit"
 }
 
 fn answer_prompt(edit app: App, prompt: Prompt) {
@@ -98,10 +106,10 @@ fn answer_prompt(edit app: App, prompt: Prompt) {
     // Ctrl-C and Ctrl-Z have to keep working.
     :key(key, mods) = event else return false
     if mods.has_ctrl { return false }
-    if prompt is :confirm_well and key is :char('y' | 'Y') {
-      app.dig_well()
-    } else {
-      app.close_prompt()
+    match (prompt, key) {
+      (:confirm_well, :char('y' | 'Y')) => app.dig_well()
+      (:help, :char('q')) => ui.quit()
+      else => app.close_prompt()
     }
 
     true
@@ -114,6 +122,7 @@ fn handle_keys(edit app: App) {
   if ui.is_pressed(:char('v')) or ui.is_pressed(:tab) { app.switch_layer() }
   if ui.is_pressed(:char('w')) { app.propose_well() }
   if app.is_over() and ui.is_pressed(:char('n')) { app.start_next_valley() }
+  if ui.is_pressed(:char('?')) { app.open_help() }
   if ui.is_pressed(:char('q')) { ui.quit() }
 }
 

@@ -105,3 +105,14 @@ test "n starts the next valley, but never in the middle of a game" {
   expect screen_after("dn") == screen_after("d")
   expect screen_after("dwyn").contains("Valley 2") and screen_after("dwyn").contains("$800 left")
 }
+
+test "? shows all of the instructions, and the key that closes them does nothing else" {
+  expect screen_after("?").contains("has $800") and screen_after("?").contains("Press any key")
+  expect screen_after("?{each("d", "w", "l", "?")}") == screen_after("")
+}
+
+test "the header says when no more boreholes can be paid for" {
+  expect not screen_after("dldldldldldld").contains("time to dig")
+  expect screen_after("dldldldldldldld").contains("$0 left: time to dig the well")
+  expect screen_after("KKdldld").contains("$50 left: time to dig the well")
+}

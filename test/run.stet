@@ -29,6 +29,8 @@ fn main() {
   :started(child) = exec.start(program, options) else panic("it didn't start")
   terminal = Exec.stream(child, :input) else panic("it has no terminal")
   var screen = tui.Pane.new(80, 24, 0)
+  wait_for(terminal, edit screen, "Press any key")
+  terminal.add(" ".bytes)
   wait_for(terminal, edit screen, "Plot 21,11")
   terminal.add("l".bytes)
   wait_for(terminal, edit screen, "Plot 22,11")
