@@ -4,17 +4,18 @@ import ./depth
 import ./game
 import ./map
 import ./marks
-import ./palette { Scale }
+import ./palette { Paint, Scale }
 import ./valley { Ground }
 
 const bands_per_tick = 8
 
-pub fn draw(edit frame: Frame, scale: Scale, is_over: Bool) {
+pub fn draw(edit frame: Frame, scale: Scale, is_over: Bool, paint: Paint) {
   for band in 0..palette.band_count {
     tick = band / bands_per_tick * bands_per_tick
     label = tick_label(scale, tick).char_list()
-    char = label.get(band - tick) else ' '
-    frame.put(1 + band, 0, "{char}", scale.color_of(band).as_background(100))
+    blank = if paint is :in_shades { palette.shade_of(band) } else { " " }
+    text = if label.get(band - tick) is some(char) { "{char}" } else { "{blank}" }
+    frame.put(1 + band, 0, text, scale.color_of(band).as_background(100))
   }
 
   symbols = if is_over {

@@ -50,3 +50,13 @@ test "it says so if there's no terminal" {
   Terminal.attached = false
   expect main() == 1 and Log.lines.any(line => line.contains("can't use the terminal"))
 }
+
+test "the map is drawn in shades only if there are no colors" {
+  run_as_written()
+  is_colorless = each(false, true)
+  if is_colorless { Env.vars["NO_COLOR"] = "1" }
+  Env.vars["TERM"] = "xterm-256color"
+  Stdin.after(1s, " dv")
+  Stdin.after(2s, "q")
+  expect main() == 0 and last_screen().contains("▒") == is_colorless
+}

@@ -2,7 +2,7 @@
 import extra/tui { Frame, Style }
 import ./game { Game }
 import ./grid { Grid, Plot }
-import ./palette { Band, Rgb, Scale }
+import ./palette { Band, Paint, Rgb, Scale }
 import ./valley { Ground }
 
 // What the map's colors show. The values are in decimeters.
@@ -15,23 +15,44 @@ pub table ground_symbol(ground: Ground) -> Str {
 }
 
 // With no shading, it shows the bare ground.
-pub fn draw(edit frame: Frame, game: Game, shading: Shading?) {
+pub fn draw(edit frame: Frame, game: Game, shading: Shading?, paint: Paint) {
   for row in 0..frame.rows {
-    for column in 0..frame.columns { draw_cell(edit frame, column, row, game, shading) }
+    for column in 0..frame.columns {
+      ground = game.ground_at(plot_of(frame, column, row))
+      bands = shading.map(shown => shown.bands_at(frame, column, row))
+      match paint {
+        :in_color(contrast) => put_colored(edit frame, column, row, ground, bands, contrast)
+        :in_shades => put_shaded(edit frame, column, row, ground, bands)
+      }
+    }
   }
 }
 
-// A cell is two pixels, one above the other, unless it has a symbol for the ground.
-fn draw_cell(edit frame: Frame, column: Int, row: Int, game: Game, shading: Shading?) {
-  ground = game.ground_at(plot_of(frame, column, row))
-  (upper, lower) = if shading is some(shown) {
-    (shown.color_at(frame, column, row, 0.25), shown.color_at(frame, column, row, 0.75))
+// A cell is two pixels, one above the other.
+type CellBands { scale: Scale, upper: Band, lower: Band }
+
+// The ground's symbols go on every other cell, so that the contours show between them.
+fn put_colored(
+  edit frame: Frame,
+  column: Int,
+  row: Int,
+  ground: Ground,
+  bands: CellBands?,
+  contrast: Int,
+) {
+  (upper, lower) = if bands is some(found) {
+    (found.scale.color_of(found.upper), found.scale.color_of(found.lower))
   } else {
     (palette.ground_color(ground), palette.ground_color(ground))
   }
 
   if ground is not :soil and (column + row) % 2 == 0 {
-    frame.put(column, row, ground_symbol(ground), upper.mixed_with(lower, 50).as_background(35))
+    frame.put(
+      column,
+      row,
+      ground_symbol(ground),
+      upper.mixed_with(lower, 50).as_background(contrast),
+    )
   } else if upper == lower {
     frame.put(column, row, " ", Style { background: upper.color() })
   } else {
@@ -39,8 +60,22 @@ fn draw_cell(edit frame: Frame, column: Int, row: Int, game: Game, shading: Shad
   }
 }
 
-fn Shading.color_at(self, frame: Frame, column: Int, row: Int, down: F64) -> Rgb {
-  @scale.color_of(@band_at(frame, column, row, down))
+// Here a symbol leaves a hole in the shading, so there are fewer.
+fn put_shaded(edit frame: Frame, column: Int, row: Int, ground: Ground, bands: CellBands?) {
+  text = match bands {
+    some(found) if ground is :soil or (column + 2 * row) % 4 != 0 => palette.shade_of(found.upper)
+    else => ground_symbol(ground)
+  }
+
+  frame.put(column, row, text, Style {})
+}
+
+fn Shading.bands_at(self, frame: Frame, column: Int, row: Int) -> CellBands {
+  CellBands {
+    scale: @scale,
+    upper: @band_at(frame, column, row, 0.25),
+    lower: @band_at(frame, column, row, 0.75),
+  }
 }
 
 // `down` is how far the point is below the top of the cell, from 0 to 1.

@@ -1,9 +1,9 @@
 import extra/tui { Color }
 import ./fixtures { sloping_valley }
 
-fn drawn(size: (Int, Int), game: Game, shading: Shading?) -> Frame {
+fn drawn(size: (Int, Int), game: Game, shading: Shading?, paint: Paint = :in_color(35)) -> Frame {
   var frame = Frame.new(size)
-  draw(edit frame, game, shading)
+  draw(edit frame, game, shading, paint)
   frame
 }
 
@@ -23,6 +23,14 @@ test "shading fills the frame, and runs through every band in order" {
   expect colors.size == 200
   colors.dedup()
   expect colors == List.filled_by(palette.band_count, band => Scale.depth.color_of(band).color())
+}
+
+test "with no colors, the shading is drawn in shades, and the rock still shows" {
+  values = Grid.of(plot => plot.column * 800 / 39)
+  frame = drawn((80, 20), Game.new(sloping_valley()), Shading { scale: :depth, values }, :in_shades)
+  var shades = frame.text().lines()[10].char_list()
+  shades.dedup()
+  expect shades == "█▓▒░:".char_list() and frame.text().count("▲") == 20
 }
 
 test "interpolation keeps each plot's own value, and blends between plots" (plot: Plot) {

@@ -6,7 +6,9 @@ import ./map
 import ./survey { Sample }
 
 const label_style = Style { color: :rgb(255, 255, 255), background: :rgb(25, 25, 30) }
-const rig_style = Style { color: :rgb(0, 0, 0), background: :rgb(255, 235, 0), bold: true }
+
+// This is reversed so that the rig stands out even where there are no colors.
+const rig_style = Style { color: :rgb(255, 255, 255), background: :rgb(0, 0, 0), reverse: true }
 
 pub const borehole = "●"
 pub const well = "W"

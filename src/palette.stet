@@ -1,4 +1,5 @@
 // The colors of the map.
+import colors { ColorSupport }
 import extra/tui { Color, Style }
 import ./depth
 import ./valley { Ground }
@@ -27,6 +28,16 @@ pub fn Rgb.as_background(self, contrast: Int) -> Style {
   is_light = 3 * Int(@red) + 6 * Int(@green) + @blue > 1100
   ink = @mixed_with(if is_light { black } else { white }, contrast)
   Style { color: ink.color(), background: @color() }
+}
+
+// How the map is painted on terminals of each kind. With 16 colors, a faint symbol would round to
+// the color behind it and vanish.
+pub type Paint = in_color(symbol_contrast: Int) | in_shades
+
+pub table paint_for(support: ColorSupport) -> Paint {
+  :true_color or :ansi256 => :in_color(35)
+  :ansi16                 => :in_color(100)
+  :no_color or :plain     => :in_shades
 }
 
 pub table ground_color(ground: Ground) -> Rgb {
@@ -59,6 +70,12 @@ pub fn Scale.color_of(self, band: Band) -> Rgb {
   stops = color_stops(self)
   percent = (2 * band + 1) * (stops.size - 1) * 100 / (2 * band_count)
   stops[percent / 100].mixed_with(stops[percent / 100 + 1], percent % 100)
+}
+
+// Stands in for a band's color where there are none. Shallow or well known ground is solid.
+pub fn shade_of(band: Band) -> Str {
+  shades = ["█", "▓", "▒", "░", ":", " "]
+  shades[band * shades.size / band_count]
 }
 
 expect [0.0, 24.9, 25.0, 800.0].map(value => Scale.depth.band_of(value)) == [0, 0, 1, 31]

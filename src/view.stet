@@ -7,6 +7,7 @@ import ./help
 import ./legend
 import ./map { Shading }
 import ./marks { Mark }
+import ./palette { Paint }
 import ./status
 
 // How many plots the rig moves while Shift is held.
@@ -23,17 +24,17 @@ table movement_keys(direction: Direction) -> (Key, Char, Char) {
 }
 
 // This runs again after every key, so the state may change only inside a handler.
-pub fn show(edit app: App) {
+pub fn show(edit app: App, paint: Paint) {
   shading = shading_for(app)
   header(app)
   ui.canvas((edit frame) => {
-    map.draw(edit frame, app.game, shading)
+    map.draw(edit frame, app.game, shading, paint)
     marks.draw(edit frame, marks_for(app), app.rig)
   })
 
   ui.canvas(
     height: :fixed(1),
-    (edit frame) => legend.draw(edit frame, app.layer.scale, app.is_over()),
+    (edit frame) => legend.draw(edit frame, app.layer.scale, app.is_over(), paint),
   )
   is_news = app.notice is not none or app.prompt is not none
   ui.label(" {status.line(app)}", style: Style { bold: is_news })

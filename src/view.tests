@@ -6,7 +6,7 @@ import ./valley { Valley }
 fn frame_after(keys: Str, land: Valley = sloping_valley(), size: (Int, Int) = (80, 24)) -> Frame {
   var app = App.in_valley(1, land), session = ui.Session.new(size)
   session.send_keys(keys)
-  session.render((edit provider) => with ui.View = edit provider { show(edit app) })
+  session.render((edit provider) => with ui.View = edit provider { show(edit app, :in_color(35)) })
 }
 
 fn screen_after(keys: Str) -> Text { frame_after(keys).text() }
