@@ -38,7 +38,7 @@ pub fn show(edit app: App, paint: Paint) {
   )
   is_news = app.notice is not none or app.prompt is not none
   ui.label(" {status.line(app)}", style: Style { bold: is_news })
-  ui.row(padding: (1, 0), style: muted, () => {
+  ui.row(gap: 2, padding: (1, 0), style: muted, () => {
     ui.label(key_hints(app), width: :fill)
     ui.label("Valley {app.valley_number}")
   })
@@ -92,14 +92,12 @@ fn standing(app: App) -> Text {
 
 fn key_hints(app: App) -> Str {
   if app.prompt is some(:confirm_well) {
-    return "y dig it, and end the survey  any other key: not yet"
+    return "y dig it and end the survey  any other key cancels"
   }
 
-  if app.is_over() {
-    return "arrows look  v switch map  n next valley  ? help  q quit"
-  }
+  if app.is_over() { return "arrows look  v maps  n next valley  ? help  q quit" }
 
-  "arrows move  d drill  v switch map  w dig the well  ? help  q quit"
+  "arrows move  d drill  v maps  w dig well  ? help  q quit"
 }
 
 fn answer_prompt(edit app: App, prompt: Prompt) {

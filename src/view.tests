@@ -116,3 +116,11 @@ test "the header says when no more boreholes can be paid for" {
   expect screen_after("dldldldldldldld").contains("$0 left: time to dig the well")
   expect screen_after("KKdldld").contains("$50 left: time to dig the well")
 }
+
+test "the keys and the valley's number fit side by side" {
+  expect not screen_after(each("", "w", "wy")).contains("…")
+  var app = App.new(u32.max_value()), session = ui.Session.new((80, 24))
+  frame =
+    session.render((edit provider) => with ui.View = edit provider { show(edit app, :in_shades) })
+  expect frame.text().contains("q quit") and frame.text().contains("Valley 4294967295")
+}
