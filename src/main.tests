@@ -60,3 +60,18 @@ test "the map is drawn in shades only if there are no colors" {
   Stdin.after(2s, "q")
   expect main() == 0 and last_screen().contains("▒") == is_colorless
 }
+
+test "--valley chooses the valley" {
+  run_as_written()
+  Env.arguments = ["--valley", "7"]
+  Stdin.after(1s, " HHd")
+  Stdin.after(2s, "q")
+  expect main() == 0 and last_screen().contains("Valley 7")
+  expect last_screen().contains("Water at 9.1 m")
+}
+
+test "a valley's number has to be in range" {
+  run_as_written()
+  Env.arguments = ["--valley", each("-1", "4294967296", "wet")]
+  expect main() == 2
+}

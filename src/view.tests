@@ -1,6 +1,9 @@
 // A Session runs the view with no terminal.
+import colors
 import extra/tui { Frame }
+import ./depth
 import ./fixtures { sloping_valley }
+import ./grid { Grid }
 import ./valley { Valley }
 
 fn frame_after(keys: Str, land: Valley = sloping_valley(), size: (Int, Int) = (80, 24)) -> Frame {
@@ -123,4 +126,67 @@ test "the keys and the valley's number fit side by side" {
   frame =
     session.render((edit provider) => with ui.View = edit provider { show(edit app, :in_shades) })
   expect frame.text().contains("q quit") and frame.text().contains("Valley 4294967295")
+}
+
+table Press      | keys: Str {
+  north          | "k"
+  south          | "j"
+  west           | "h"
+  east           | "l"
+  far_north      | "K"
+  far_south      | "J"
+  far_west       | "H"
+  far_east       | "L"
+  drill          | "d"
+  move_and_drill | "Ljd"
+  switch_map     | "v"
+  propose_well   | "w"
+  dig_well       | "wy"
+  next_valley    | "n"
+  help           | "?"
+}
+
+type Presses = List<Press> where it.size <= 30
+
+// Returns the styled screen after each press, and the app as it's left.
+fn play(
+  land: Valley,
+  presses: [Press],
+  size: (Int, Int),
+  paint: Paint,
+) -> (List<List<List<tui.Run>>>, App) {
+  var app = App.in_valley(1, land), session = ui.Session.new(size)
+  screens = presses.map(press => {
+    session.send_keys(press.keys)
+    session.render((edit provider) => with ui.View = edit provider { show(edit app, paint) }).runs()
+  })
+
+  (screens, app)
+}
+
+test "until the well is dug, no screen depends on water that wasn't drilled" (
+  number: u32,
+  drawn: Presses,
+) {
+  presses = drawn.filter(press => press is not :dig_well)
+  land = valley.generate(number)
+  (screens, app) = play(land, presses, (80, 24), :in_color(35))
+
+  var water = Grid.of(plot => depth.Depth(depth.deepest - land.water.at(plot)))
+  for borehole in app.game.boreholes { water.set(borehole.plot, borehole.depth) }
+  expect play(Valley { ..land, water }, presses, (80, 24), :in_color(35)).0 == screens
+}
+
+type Side = Int where 0 <= it <= 90
+
+test "any keys work in a window of any size, and the size doesn't change the game" (
+  number: u32,
+  presses: Presses,
+  width: Side,
+  height: Side,
+  support: colors.ColorSupport,
+) {
+  land = valley.generate(number)
+  (_, app) = play(land, presses, (width, height), palette.paint_for(support))
+  expect app == play(land, presses, (10, 5), :in_shades).1
 }
