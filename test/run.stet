@@ -1,6 +1,4 @@
-// Types into the built program, PROGRAM, on a terminal of its own, and checks what it draws.
-//
-// Keep this to starting, a key or two and quitting. Test whole screens with a ui.Session.
+// Plays a whole game in the built program, PROGRAM, on an ordinary terminal and on a huge one.
 import exec
 import net
 import settings
@@ -15,28 +13,44 @@ fn wait_for(terminal: net.Conn, edit screen: tui.Pane, text: Str) {
   }
 }
 
-fn main() {
+// Each step is the keys to type, and what the screen should then show in any valley.
+const steps: List<(Text, Text)> = [
+  ("", "Press any key"),
+  (" ", "Plot 21,11"),
+  ("HHd", "to see which way it slopes"),
+  ("LLLLd", "where the map said"),
+  ("v", "±24 m"),
+  ("HHHHw", "± 0.0 m."),
+  ("y", "and the best site is"),
+  ("n", "$800 left"),
+]
+
+fn play(columns: tui.Dimension, rows: tui.Dimension) {
   program = settings.program("PROGRAM") else panic("PROGRAM isn't set")
   options = exec.Start {
     input: :terminal,
     output: :terminal,
-    rows: 24,
-    columns: 80,
+    rows: u16(rows),
+    columns: u16(columns),
     input_permit: exec.any_input(),
   }
 
-  // To pass arguments, write "{program} ARG" in place of `program`.
   :started(child) = exec.start(program, options) else panic("it didn't start")
   terminal = Exec.stream(child, :input) else panic("it has no terminal")
-  var screen = tui.Pane.new(80, 24, 0)
-  wait_for(terminal, edit screen, "Press any key")
-  terminal.add(" ".bytes)
-  wait_for(terminal, edit screen, "Plot 21,11")
-  terminal.add("l".bytes)
-  wait_for(terminal, edit screen, "Plot 22,11")
+  var screen = tui.Pane.new(columns, rows, 0)
+  for (keys, expected) in steps {
+    terminal.add(keys.bytes)
+    wait_for(terminal, edit screen, expected)
+  }
+
   terminal.add("q".bytes)
 
   // Read to the end, since it can't end while the terminal's buffer is full.
   while tasks.limit_waits(10s, () => terminal.next()) is not none {}
   if not exec.wait_for_end(child) is :exited(0) { panic("it didn't end cleanly") }
+}
+
+fn main() {
+  play(80, 24)
+  play(400, 120)
 }
