@@ -102,9 +102,9 @@ fn key_hints(app: App) -> Str {
 
 fn answer_prompt(edit app: App, prompt: Prompt) {
   ui.intercept_keys(event => {
-    // Ctrl-C and Ctrl-Z have to keep working.
+    // Ctrl-C and Ctrl-Z have to keep working, and so do the keys that scroll the instructions.
     :key(key, mods) = event else return false
-    if mods.has_ctrl { return false }
+    if mods.has_ctrl or (prompt is :help and key is :page_up | :page_down) { return false }
     match (prompt, key) {
       (:confirm_well, :char('y' | 'Y')) => app.dig_well()
       (:help, :char('q')) => ui.quit()

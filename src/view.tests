@@ -190,3 +190,8 @@ test "any keys work in a window of any size, and the size doesn't change the gam
   (_, app) = play(land, presses, (width, height), palette.paint_for(support))
   expect app == play(land, presses, (10, 5), :in_shades).1
 }
+
+test "in a short window, Page Down scrolls the instructions" {
+  expect not frame_after("?", size: (50, 14)).text().contains("Press any key")
+  expect frame_after("?\x1b[6~\x1b[6~", size: (50, 14)).text().contains("Press any key")
+}
