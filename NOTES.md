@@ -12,3 +12,15 @@
 5. I pay the price shown, once for each borehole, and more on rock. I can't overspend, and I can always dig my one well.
 6. A shallower well always scores more, and so does more money left.
 7. Careful reasoning usually beats luck.
+
+## Other rules that a player would notice
+- The valley is 40 by 20 plots in any window, so resizing never changes a game. Moving the rig is free.
+- The shallowest water in a valley is 4 to 12 m down, and the deepest 62 to 76 m. It changes by at most 8 m from one plot to the next.
+- Every valley is 55% soil, 25% gravel and 20% rock. The ground says nothing about the water.
+- Readings are exact, to the tenth of a meter that's shown. An estimate that follows a steep trend stops at 0 m or 80 m.
+- Running out of money doesn't end the game. The player still chooses where to dig.
+- At the question before the well, any key but `y` means no. A key that closes that question or the instructions does nothing else, except that `q` quits from the instructions.
+- After the well, the rig still moves, to compare the estimate with the truth. The next valley is the one with the next number.
+- A borehole's depth is left off the map if there's no room for all of it.
+- With no colors, as under NO_COLOR, the maps are drawn in shades.
+- Nothing is saved. Quitting abandons the game without asking.
