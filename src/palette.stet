@@ -86,3 +86,17 @@ test "every band of both scales has a color of its own" {
     for band in 0..band_count { expect seen.add(scale.color_of(band)) }
   }
 }
+
+test "shallow water is blue and deep water is brown" {
+  (shallow, deep) = (Scale.depth.color_of(0), Scale.depth.color_of(band_count - 1))
+  expect shallow.blue > shallow.green > shallow.red and deep.red > deep.green > deep.blue
+}
+
+test "the less certain a plot is, the darker its color and the thinner its shade" {
+  colors = List.filled_by(band_count, band => Scale.uncertainty.color_of(band))
+  expect colors.map(color => -Int(color.red) - color.green - color.blue).is_sorted()
+
+  var shades = List.filled_by(band_count, band => shade_of(band))
+  shades.dedup()
+  expect shades.join("") == "█▓▒░: "
+}

@@ -4,12 +4,12 @@ import extra/tui { Frame }
 import ./depth
 import ./fixtures { sloping_valley }
 import ./grid { Grid }
+import ./player { Press, Presses, Side, type_keys }
 import ./valley { Valley }
 
 fn frame_after(keys: Str, land: Valley = sloping_valley(), size: (Int, Int) = (80, 24)) -> Frame {
-  var app = App.in_valley(1, land), session = ui.Session.new(size)
-  session.send_keys(keys)
-  session.render((edit provider) => with ui.View = edit provider { show(edit app, :in_color(35)) })
+  var app = App.in_valley(1, land)
+  type_keys(edit app, keys, size)
 }
 
 fn screen_after(keys: Str) -> Text { frame_after(keys).text() }
@@ -122,31 +122,10 @@ test "the header says when no more boreholes can be paid for" {
 
 test "the keys and the valley's number fit side by side" {
   expect not screen_after(each("", "w", "wy")).contains("…")
-  var app = App.new(u32.max_value()), session = ui.Session.new((80, 24))
-  frame =
-    session.render((edit provider) => with ui.View = edit provider { show(edit app, :in_shades) })
+  var app = App.new(u32.max_value())
+  frame = type_keys(edit app, "", paint: :in_shades)
   expect frame.text().contains("q quit") and frame.text().contains("Valley 4294967295")
 }
-
-table Press      | keys: Str {
-  north          | "k"
-  south          | "j"
-  west           | "h"
-  east           | "l"
-  far_north      | "K"
-  far_south      | "J"
-  far_west       | "H"
-  far_east       | "L"
-  drill          | "d"
-  move_and_drill | "Ljd"
-  switch_map     | "v"
-  propose_well   | "w"
-  dig_well       | "wy"
-  next_valley    | "n"
-  help           | "?"
-}
-
-type Presses = List<Press> where it.size <= 30
 
 // Returns the styled screen after each press, and the app as it's left.
 fn play(
@@ -176,8 +155,6 @@ test "until the well is dug, no screen depends on water that wasn't drilled" (
   for borehole in app.game.boreholes { water.set(borehole.plot, borehole.depth) }
   expect play(Valley { ..land, water }, presses, (80, 24), :in_color(35)).0 == screens
 }
-
-type Side = Int where 0 <= it <= 90
 
 test "any keys work in a window of any size, and the size doesn't change the game" (
   number: u32,
