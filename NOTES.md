@@ -3,6 +3,7 @@
 ## Open questions about the spec
 - Does the well come out of the drilling budget? The spec says that the village can afford "a handful of test boreholes and one real well". Here the well is already paid for, on any ground, so that nobody can drill their way out of a well. Rock only makes boreholes cost more.
 - What is the estimate before the first sample? Estimates "must come only from the samples taken", so here there is none, and the map shows the bare ground.
+- Should a plot's position say nothing about the water either? The ground and the water are made separately, but rock favors the north and south edges, and the water tends to be deeper near any edge. So over 2,000 valleys the water averages 42.6 m under rock and 38.7 m under soil, and the best site is in soil 66% of the time, though soil is 55% of the ground. I took "says nothing" to mean nothing that the position doesn't already say, since removing this would change every numbered valley.
 
 ## Rules that must always hold
 1. The maps never peek. Until I dig the well, all that I see of the water comes from my own boreholes.
@@ -12,11 +13,13 @@
 5. I pay the price shown, once for each borehole, and more on rock. I can't overspend, and I can always dig my one well.
 6. A shallower well always scores more, and so does more money left.
 7. Careful reasoning usually beats luck.
+8. On every map, a plot's color is the one that the legend gives to its number.
+9. The ground says nothing about the water.
 
 ## Other rules that a player would notice
 - The valley is 40 by 20 plots in any window, so resizing never changes a game. Moving the rig is free.
 - The shallowest water in a valley is 4 to 12 m down, and the deepest 62 to 76 m. It changes by at most 8 m from one plot to the next.
-- Every valley is 55% soil, 25% gravel and 20% rock. The ground says nothing about the water.
+- Every valley is 55% soil, 25% gravel and 20% rock.
 - Readings are exact, to the tenth of a meter that's shown. An estimate that follows a steep trend stops at 0 m or 80 m.
 - Running out of money doesn't end the game. The player still chooses where to dig.
 - At the question before the well, any key but `y` means no. A key that closes that question or the instructions does nothing else, except that `q` quits from the instructions.

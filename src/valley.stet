@@ -17,8 +17,10 @@ pub data Valley { ground: Grid<Ground>, water: Grid<Depth> }
 // The same number always gives the same valley. The ground and the water have separate streams of
 // random numbers, so the ground gives no hint of the water.
 pub fn generate(number: u32) -> Valley {
-  var ground_rng = random.stream(number, 0), water_rng = random.stream(number, 1)
-  Valley { ground: generate_ground(edit ground_rng), water: generate_water(edit water_rng) }
+  // Neither is adjusted to suit the other.
+  claim result.ground == generate_ground(number) and result.water == generate_water(number)
+
+  Valley { ground: generate_ground(number), water: generate_water(number) }
 }
 
 pub fn Valley.best_site(self) -> Plot {
@@ -27,7 +29,10 @@ pub fn Valley.best_site(self) -> Plot {
 
 // A water table that comes out nearly level gets stretched into steep shapes. That happens to a few
 // in a hundred, and they're thrown away.
-fn generate_water(edit rng: Rng) -> Grid<Depth> {
+fn generate_water(number: u32) -> Grid<Depth> {
+  claim generate_ground never called
+
+  var rng = random.stream(number, 1)
   loop {
     water = propose_water(edit rng)
     if is_smooth(water) { return water }
@@ -92,7 +97,10 @@ fn Aquifer.height_at(self, plot: Plot) -> F64 {
 
 // Rock lies in patches, and mostly on the valley's north and south sides. Every valley has the same
 // share of each kind of ground, so that a budget goes equally far in all of them.
-fn generate_ground(edit rng: Rng) -> Grid<Ground> {
+fn generate_ground(number: u32) -> Grid<Ground> {
+  claim propose_water never called
+
+  var rng = random.stream(number, 0)
   patches = generate_waves(edit rng, shortest: 8.0, longest: 22.0)
   hardness = Grid.of(plot => {
     from_middle = 2.0 * F64(plot.row) / F64(grid.rows - 1) - 1.0

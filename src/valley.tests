@@ -48,8 +48,50 @@ test "a number always gives the same valley, and the next number gives another" 
   expect generate(7).water != generate(8).water and generate(7).ground != generate(8).ground
 }
 
+// Players pass a valley's number on to their friends, so a change to the program has to keep these.
+test "a number gives the same valley as it always has" {
+  (number, water_total, ground_total) =
+    each((u32(0), 326_701, 9630), (7, 327_421, 10_579), (u32.max_value(), 363_428, 10_706))
+  valley = generate(number)
+  expect valley.water.values.sum() == water_total
+  expect grid.plots.sum(plot => Int(valley.ground.at(plot)) * plot.column) == ground_total
+}
+
 test "the best site can be in any quarter of the valley" {
   sites = List.filled_by(100, number => generate(u32(number)).best_site())
   quarter = each((false, false), (false, true), (true, false), (true, true))
   expect sites.count(site => (site.column < 20, site.row < 10) == quarter) >= 15
+}
+
+// If the ground says nothing about the water, it fits its own valley's water no better than another
+// valley's. Comparing them plot by plot allows for what a plot's position says about both.
+fn own_and_other(valleys: [Valley], measure: fn(Grid<Ground>, Valley) -> Int) -> (Int, Int) {
+  var own = 0, other = 0
+  for at, valley in valleys {
+    own += measure(valley.ground, valley)
+    other += measure(valley.ground, valleys[(at + valleys.size / 2) % valleys.size])
+  }
+
+  (own, other)
+}
+
+test "the ground says nothing about the water under it, or where the best site is" {
+  set_time_limit(120s)
+  valleys = List.filled_by(1000, number => generate(u32(number)))
+  for kind in Ground.all {
+    // By chance alone, these two counts typically differ by about 20.
+    (own_sites, other_sites) = own_and_other(valleys, (ground, land) => {
+      if ground.at(land.best_site()) == kind { 1 } else { 0 }
+    })
+
+    expect (own_sites - other_sites).abs() <= 60
+
+    // These add up each valley's average depth under this ground. They may differ by 1 m a valley.
+    (own_depths, other_depths) = own_and_other(valleys, (ground, land) => {
+      plots = grid.plots.filter(plot => ground.at(plot) == kind)
+      plots.sum(plot => land.water.at(plot)) / plots.size
+    })
+
+    expect (own_depths - other_depths).abs() <= 10 * valleys.size
+  }
 }
