@@ -14,9 +14,31 @@ pub type Ground = soil | gravel | rock
 
 pub data Valley { ground: Grid<Ground>, water: Grid<Depth> }
 
+// Going east or south, no step is more than 8 m, or differs from the next by more than 2.5 m. This
+// shares neither its limits nor its walk over the plots with `is_smooth`, which it judges.
+spec fn has_no_cliff_or_crease(water: Grid<Depth>) -> Bool {
+  every plot: Plot {
+    is_gentle(water, plot, 1, 0) and is_gentle(water, plot, 0, 1)
+  }
+}
+
+spec fn is_gentle(water: Grid<Depth>, plot: Plot, across: Int, down: Int) -> Bool {
+  next = depth_at(water, plot.column + across, plot.row + down) else return true
+  step = next - water.at(plot)
+  last = depth_at(water, plot.column + 2 * across, plot.row + 2 * down)
+  step.abs() <= 80 and if last is some(reading) { (reading - next - step).abs() <= 25 }
+}
+
+spec fn depth_at(water: Grid<Depth>, column: Int, row: Int) -> Int? {
+  if not (0 <= column < grid.columns and 0 <= row < grid.rows) { return none }
+  water.at(Plot { column, row })
+}
+
 // The same number always gives the same valley. The ground and the water have separate streams of
 // random numbers, so the ground gives no hint of the water.
 pub fn generate(number: u32) -> Valley {
+  claim has_no_cliff_or_crease(result.water)
+
   // Neither is adjusted to suit the other.
   claim result.ground == generate_ground(number) and result.water == generate_water(number)
 
@@ -24,12 +46,16 @@ pub fn generate(number: u32) -> Valley {
 }
 
 pub fn Valley.best_site(self) -> Plot {
+  claim every plot: Plot { @water.at(result) <= @water.at(plot) }
+
+  prove every plot: Plot { grid.plots.has(plot) } by { grid.is_listed(plot) }
   grid.plots.min_by(plot => @water.at(plot)) else panic("a valley has plots")
 }
 
 // A water table that comes out nearly level gets stretched into steep shapes. That happens to a few
 // in a hundred, and they're thrown away.
 fn generate_water(number: u32) -> Grid<Depth> {
+  claim has_no_cliff_or_crease(result)
   claim generate_ground never called
 
   var rng = random.stream(number, 1)
@@ -40,6 +66,9 @@ fn generate_water(number: u32) -> Grid<Depth> {
 }
 
 fn is_smooth(water: Grid<Depth>) -> Bool {
+  claim if result { has_no_cliff_or_crease(water) }
+
+  prove every plot: Plot { grid.plots.has(plot) } by { grid.is_listed(plot) }
   grid.plots.all(plot => [Direction.east, :south].all(direction => {
     (next, last) = (plot.moved(direction, 1), plot.moved(direction, 2))
     slope = water.at(next) - water.at(plot)

@@ -28,7 +28,7 @@ test "the water is smooth, and is shallow in some places and deep in others" (nu
   valley = generate(number)
   expect steepest_slope(valley.water) <= 80 and sharpest_bend(valley.water) <= 25
   expect 40 <= valley.water.at(valley.best_site()) <= 120
-  expect valley.water.values.any(reading => reading >= 620)
+  expect valley.water.values.max() is some(deepest) and 620 <= deepest <= 760
   expect valley.water.values.all(reading => reading >= valley.water.at(valley.best_site()))
 }
 
