@@ -32,17 +32,35 @@ pub type Game {
   // Each borehole is paid for once, and nothing else costs money.
   claim survey.has_distinct_plots(@boreholes)
   claim @money == budget - @boreholes.sum(borehole => price(@valley.ground.at(borehole.plot)))
+  // So two purses that differ do so by at least $50, which `better_play_scores_more` needs.
+  claim @money % 50 == 0
 
 pub type Refusal = well_is_dug | already_drilled | too_expensive
 
-pub fn Game.new(take valley: Valley) -> Game { Game { valley } }
+pub fn Game.new(take valley: Valley) -> Game {
+  claim result.valley == old valley and result.is_fresh()
+
+  Game { valley }
+}
+
+pub spec fn Game.is_fresh(self) -> Bool {
+  @money == 800 and @boreholes.is_empty() and @well is none
+}
 
 pub fn Game.ground_at(self, plot: Plot) -> Ground { @valley.ground.at(plot) }
 
 pub fn Game.price_at(self, plot: Plot) -> Dollars { price(@ground_at(plot)) }
 
+pub spec fn Game.is_undrilled(self, plot: Plot) -> Bool {
+  every borehole in @boreholes { borehole.plot != plot }
+}
+
 // Returns why this plot can't be drilled, or none if it can.
 pub fn Game.refusal(self, plot: Plot) -> Refusal? {
+  // The screen asks this whether a plot can be drilled, so it has to agree with `drill`.
+  claim (result is none)
+    == (@well is none and @is_undrilled(plot) and price(@ground_at(plot)) <= @money)
+
   if @well is not none { return :well_is_dug }
   if @boreholes.any(borehole => borehole.plot == plot) { return :already_drilled }
   if @price_at(plot) > @money { return :too_expensive }
@@ -50,7 +68,7 @@ pub fn Game.refusal(self, plot: Plot) -> Refusal? {
 }
 
 pub fn Game.drill(edit self, plot: Plot) -> Depth {
-  spec is_new = every borehole in old @boreholes { borehole.plot != plot }
+  spec is_new = (old self).is_undrilled(plot)
   claim succeeds == (old @well is none and is_new and @price_at(plot) <= old @money)
   claim if succeeds {
     @boreholes == old @boreholes + [Sample { plot, depth: result }]
@@ -81,6 +99,9 @@ pub data Score { for_depth: Size, for_money: Size }
 pub fn Score.total(self) -> Int { @for_depth + @for_money }
 
 pub fn score(well_depth: Depth, money: Dollars) -> Score {
+  // This is the rule as README.md gives it: 20 for each meter above 80 m, and 1 for each $5.
+  claim result.total() == 2 * (800 - well_depth) + money / 5
+
   Score {
     for_depth: (depth.deepest - well_depth) * points_per_meter / depth.per_meter,
     for_money: money / dollars_per_point,
@@ -105,6 +126,11 @@ pub fn Game.outcome(self) -> Outcome? {
       and outcome.well.plot == @well
       and outcome.well.depth == outcome.water.at(outcome.well.plot)
       and outcome.score == score(outcome.well.depth, @money)
+  }
+
+  claim if result is some(outcome) {
+    outcome.best.depth == outcome.water.at(outcome.best.plot)
+      and every plot: Plot { outcome.best.depth <= outcome.water.at(plot) }
   }
 
   well = @sample_at(try @well)

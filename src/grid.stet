@@ -61,6 +61,9 @@ pub fn Grid.map<T, R>(self, f: fn(T) -> R) -> Grid<R> { Grid { values: @values.m
 
 pub fn Grid.set<T>(edit self, plot: Plot, take value: T) { @values[plot.index()] = value }
 
+// The other claims read grids by `at`, so this shows that no two plots share a value.
+pub proof fn each_plot_has_its_own_value(plot: Plot) { claim Grid.of(own => own).at(plot) == plot }
+
 test "a grid gives each plot its own value" {
   own = Grid.of(plot => plot)
   expect Set.of(plots).size == plot_count and plots.all(plot => own.at(plot) == plot)

@@ -172,3 +172,17 @@ test "in a short window, Page Down scrolls the instructions" {
   expect not frame_after("?", size: (50, 14)).text().contains("Press any key")
   expect frame_after("?\x1b[6~\x1b[6~", size: (50, 14)).text().contains("Press any key")
 }
+
+test "a borehole costs the price that the status line showed" (number: u32, presses: Presses) {
+  var app = App.new(number)
+  for press in presses {
+    line = type_keys(edit app, press.keys).text().lines()[22].cut_text(" to drill.")
+    if app.prompt is not none or line.1 is none { continue }
+
+    shown = line.0.cut_last('$').1?.to_int() else panic("the line has a price")
+    had = app.game.money
+    left = if shown <= had { had - shown } else { had }
+    expect type_keys(edit app, "d").text().lines()[0].contains("${left} left")
+    expect app.game.money == left
+  }
+}
