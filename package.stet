@@ -5,3 +5,9 @@ limits src/main.stet
   may run nothing
   // Only the app makes valleys, and it hands each one straight to a Game, which hides the water.
   only src/app may use src/valley.generate
+  // The view can't get around the app's steps, by starting an app or a game of its own.
+  only src/main may use src/app.App.new
+  only src/app may use src/app.App.in_valley
+  only src/app may use src/game.Game.new
+  only src/app may use src/game.Game.drill
+  only src/app may use src/game.Game.dig_well

@@ -3,7 +3,7 @@ import ./depth { Depth }
 import ./game { Game, Refusal }
 import ./grid { Direction, Grid, Plot }
 import ./palette { Scale }
-import ./survey { Estimate }
+import ./survey { Estimate, Sample }
 import ./valley { Valley }
 
 pub table Layer | title: Str    | scale: Scale {
@@ -26,13 +26,32 @@ pub type App {
   pub readonly notice: Notice? = none,
   pub readonly prompt: Prompt? = none,
 }
+  // The truth is shown only once the well is dug, and the question is asked only until then.
+  claim if @layer is :truth or @notice is some(:well_dug) { @is_over() }
+  claim if @prompt is some(:confirm_well) { not @is_over() }
+  // A reading that's reported is from the borehole under the rig.
+  claim if @notice is some(:struck(reading, _)) {
+    @game.boreholes.last() == Sample { plot: @rig, depth: reading }
+  }
+  // Each kind of change to the game has one step that may make it, whatever steps are added later.
+  claim every method except [start_next_valley] {
+    @valley_number == old @valley_number and @game.land() == (old @game).land()
+  }
+  claim every method except [drill, dig_well, start_next_valley] { @game == old @game }
 
 pub fn App.new(valley_number: u32) -> App {
+  claim result.is_at_start_of(valley_number)
+  claim result.game.land() == valley.generate(valley_number)
+
   App.in_valley(valley_number, valley.generate(valley_number))
 }
 
 pub fn App.in_valley(valley_number: u32, take land: Valley) -> App {
   App { valley_number, game: Game.new(land) }
+}
+
+pub spec fn App.is_at_start_of(self, number: u32) -> Bool {
+  @valley_number == number and @game.is_fresh() and @layer is :estimate and @notice is none
 }
 
 pub fn App.is_over(self) -> Bool { @game.well is not none }
@@ -47,6 +66,8 @@ pub fn App.move_rig(edit self, direction: Direction, steps: u8) {
 
 // The maps that can be shown now.
 pub fn App.layers(self) -> List<Layer> {
+  claim every layer: Layer { result.has(layer) == (layer is not :truth or @is_over()) }
+
   Layer.all.filter(layer => layer is not :truth or @is_over())
 }
 
@@ -59,6 +80,19 @@ pub fn App.switch_layer(edit self) {
 }
 
 pub fn App.drill(edit self) {
+  // It drills under the rig if the rules allow that, and otherwise says why not.
+  claim if (old @game).refusal(old @rig) is some(reason) {
+    @game == old @game and @notice == :refused(reason)
+  } else {
+    @game.boreholes
+        == old @game.boreholes + [Sample { plot: @rig, depth: @game.land().water.at(@rig) }]
+      and @game.money == old @game.money - (old @game).price_at(@rig)
+      and @notice is some(:struck(_, guess))
+      and guess == (old self).estimates().map(all => all.at(@rig))
+  }
+
+  claim @rig == old @rig and @game.well == old @game.well
+
   expected = @estimates().map(estimates => estimates.at(@rig))
   reading = @game.drill(@rig) catch reason {
     @notice = :refused(reason)
@@ -70,6 +104,9 @@ pub fn App.drill(edit self) {
 
 // There's only one well, so it takes a second key to dig it.
 pub fn App.propose_well(edit self) {
+  claim (@prompt is some(:confirm_well)) == not @is_over()
+  claim @rig == old @rig
+
   if @is_over() { @notice = :refused(:well_is_dug) } else { @prompt = :confirm_well }
 }
 
@@ -77,7 +114,17 @@ pub fn App.open_help(edit self) { @prompt = :help }
 
 pub fn App.close_prompt(edit self) { @prompt = none }
 
+// Does nothing unless the player has just been asked.
 pub fn App.dig_well(edit self) {
+  claim if old @prompt is some(:confirm_well) {
+    @game.well == old @rig and @layer is :truth and @notice is some(:well_dug) and @prompt is none
+  } else {
+    self == old self
+  }
+
+  claim @game.money == old @game.money and @game.boreholes == old @game.boreholes
+
+  if @prompt is not some(:confirm_well) { return }
   @prompt = none
   @game.dig_well(@rig) catch reason {
     @notice = :refused(reason)
@@ -88,4 +135,13 @@ pub fn App.dig_well(edit self) {
   @notice = :well_dug
 }
 
-pub fn App.start_next_valley(edit self) { self = App.new(@valley_number +% 1) }
+// Does nothing in the middle of a game.
+pub fn App.start_next_valley(edit self) {
+  claim if (old self).is_over() {
+    self == App.new(old @valley_number +% 1)
+  } else {
+    self == old self
+  }
+
+  if @is_over() { self = App.new(@valley_number +% 1) }
+}

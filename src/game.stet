@@ -47,6 +47,9 @@ pub spec fn Game.is_fresh(self) -> Bool {
   @money == 800 and @boreholes.is_empty() and @well is none
 }
 
+// This lets other modules' claims name the valley. Their code can't call it.
+pub spec fn Game.land(self) -> Valley { @valley }
+
 pub fn Game.ground_at(self, plot: Plot) -> Ground { @valley.ground.at(plot) }
 
 pub fn Game.price_at(self, plot: Plot) -> Dollars { price(@ground_at(plot)) }

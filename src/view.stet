@@ -120,7 +120,7 @@ fn handle_keys(edit app: App) {
   if ui.is_pressed(:char('d')) or ui.is_pressed(:char(' ')) { app.drill() }
   if ui.is_pressed(:char('v')) or ui.is_pressed(:tab) { app.switch_layer() }
   if ui.is_pressed(:char('w')) { app.propose_well() }
-  if app.is_over() and ui.is_pressed(:char('n')) { app.start_next_valley() }
+  if ui.is_pressed(:char('n')) { app.start_next_valley() }
   if ui.is_pressed(:char('?')) { app.open_help() }
   if ui.is_pressed(:char('q')) { ui.quit() }
 }

@@ -186,3 +186,11 @@ test "a borehole costs the price that the status line showed" (number: u32, pres
     expect app.game.money == left
   }
 }
+
+test "a step that comes at the wrong time does nothing" {
+  var app = App.in_valley(1, sloping_valley())
+  app.drill()
+  before = app
+  each(app.dig_well(), app.start_next_valley())
+  expect app == before
+}
