@@ -22,7 +22,7 @@
 - Every valley is 55% soil, 25% gravel and 20% rock.
 - Readings are exact, to the tenth of a meter that's shown. An estimate that follows a steep trend stops at 0 m or 80 m.
 - Running out of money doesn't end the game. The player still chooses where to dig.
-- At the question before the well, any key but `y` means no. A key that closes that question or the instructions does nothing else, except that `q` quits from the instructions.
+- At the question before the well, any key but `y` or `Y` means no, and so does `y` with Alt or Ctrl. A key that closes that question or the instructions does nothing else, except that `q` quits from the instructions. Ctrl-C, Ctrl-Z and Ctrl-L work as usual, and close neither.
 - After the well, the rig still moves, to compare the estimate with the truth. The next valley is the one with the next number.
 - A borehole's depth is left off the map if there's no room for all of it.
 - With no colors, as under NO_COLOR, the maps are drawn in shades.

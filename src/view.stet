@@ -102,12 +102,15 @@ fn key_hints(app: App) -> Str {
 
 fn answer_prompt(edit app: App, prompt: Prompt) {
   ui.intercept_keys(event => {
-    // Ctrl-C and Ctrl-Z have to keep working, and so do the keys that scroll the instructions.
+    // Ctrl-C, Ctrl-Z and Ctrl-L have to keep working, and so do the keys that scroll the help.
     :key(key, mods) = event else return false
-    if mods.has_ctrl or (prompt is :help and key is :page_up | :page_down) { return false }
-    match (prompt, key) {
-      (:confirm_well, :char('y' | 'Y')) => app.dig_well()
-      (:help, :char('q')) => ui.quit()
+    if mods is :ctrl and key is :char('c' | 'z' | 'l') { return false }
+    if prompt is :help and key is :page_up | :page_down { return false }
+
+    // Esc and then a quick y arrive as Alt-y, which mustn't dig the well.
+    match (prompt, key, mods) {
+      (:confirm_well, :char('y' | 'Y'), :plain) => app.dig_well()
+      (:help, :char('q'), :plain) => ui.quit()
       else => app.close_prompt()
     }
 

@@ -82,6 +82,49 @@ test "w asks before it digs the well, and any key but y is a no" {
   expect screen_after("dlw{each("n", "w", "d", "l", "\r")}") == screen_after("dl")
 }
 
+test "y with Alt or Ctrl is a no, and so is a Ctrl key that the terminal doesn't need" {
+  key = each("\x1by", "\x19", "\x01", "\x08", "\x1b[1;5C")
+  expect screen_after("dlw{key}") == screen_after("dl")
+    and screen_after("?{key}") == screen_after("")
+}
+
+test "Ctrl-C, Ctrl-Z and Ctrl-L are left to the terminal, and don't answer a prompt" {
+  prompt = each("w", "?")
+  expect screen_after("{prompt}{each("\x03", "\x1a", "\x0c")}") == screen_after(prompt)
+}
+
+// The game's own keys, the same with Ctrl or Alt, and anything else that a terminal can send.
+type Input = press(Press) | press_with(Press, tui.Mods) | other(tui.Event)
+
+test "whatever is typed, only y at the question digs, and only n after the well starts a valley" (
+  inputs: List<Input>,
+) {
+  var app = App.in_valley(1, sloping_valley()), session = ui.Session.new((40, 8))
+  for event in inputs.first_items(30).flat_map(events_of) {
+    was = copy app
+    session.send_event(event)
+    _ = session.render((edit provider) => with ui.View = edit provider {
+      show(edit app, :in_shades)
+    })
+
+    is_yes = was.prompt is some(:confirm_well) and event is :key(:char('y' | 'Y'), :plain)
+    is_next = was.is_over() and was.prompt is none and event is :key(:char('n'), :plain)
+    expect app.valley_number == was.valley_number + if is_next { 1 } else { 0 }
+    expect app.game.well == if is_yes { was.rig } else if is_next { none } else { was.game.well }
+
+    is_drill = was.prompt is none and event is :key(:char('d' | ' '), :plain)
+    expect is_drill or is_next or app.game.boreholes == was.game.boreholes
+  }
+}
+
+fn events_of(input: Input) -> List<tui.Event> {
+  match input {
+    :press(press) => press.keys.char_list().map(char => tui.Event.key(:char(char), :plain))
+    :press_with(press, mods) => press.keys.char_list().map(char => tui.Event.key(:char(char), mods))
+    :other(event) => [event]
+  }
+}
+
 test "the well reveals the water, the best site and the score" {
   screen = screen_after("dHHwy")
   expect screen.contains("Score 1320: 1180 depth + 140 money")
