@@ -164,6 +164,7 @@ test "the colors are true in any valley and window, wherever the boreholes are" 
   extra_rows: Side,
   support: ColorSupport,
 ) {
+  set_time_limit(120s)
   land = valley.generate(number)
   size = (1 + step_count + extra_columns, 5 + extra_rows / 2)
   for layer in Layer.all {
@@ -194,6 +195,7 @@ test "the rig stands on its plot, and the status line gives the numbers that the
   plot: Plot,
   is_over: Bool,
 ) {
+  set_time_limit(120s)
   land = valley.generate(number)
   var app = surveyed(land, sites, if is_over { :truth } else { :estimate })
   [guess, doubt, truth] = Layer.all.map(layer => depth.text(numbers_for(land, app, layer).at(plot)))

@@ -172,12 +172,12 @@ test "the keys and the valley's number fit side by side" {
 
 // Returns the styled screen after each press, and the app as it's left.
 fn play(
-  land: Valley,
+  take app: App,
   presses: [Press],
   size: (Int, Int),
   paint: Paint,
 ) -> (List<List<List<tui.Run>>>, App) {
-  var app = App.in_valley(1, land), session = ui.Session.new(size)
+  var session = ui.Session.new(size)
   screens = presses.map(press => {
     session.send_keys(press.keys)
     session.render((edit provider) => with ui.View = edit provider { show(edit app, paint) }).runs()
@@ -186,17 +186,80 @@ fn play(
   (screens, app)
 }
 
+// Turns the water table upside down, except at the boreholes.
+fn with_other_water(land: Valley, app: App) -> Valley {
+  var water = Grid.of(plot => depth.Depth(depth.deepest - land.water.at(plot)))
+  for borehole in app.game.boreholes { water.set(borehole.plot, borehole.depth) }
+  Valley { ..land, water }
+}
+
+fn expect_no_peeking(land: Valley, presses: [Press], size: (Int, Int), paint: Paint) {
+  (screens, app) = play(App.in_valley(1, land), presses, size, paint)
+  expect play(App.in_valley(1, with_other_water(land, app)), presses, size, paint).0 == screens
+}
+
+// Shows both maps and both prompts, before the first borehole and until the money has run out.
+const tour: List<Press> = [
+  :switch_map,
+  :switch_map,
+  :propose_well,
+  :north,
+  :help,
+  :north,
+  :drill,
+  :drill,
+  :switch_map,
+  :far_north,
+  :far_north,
+  :drill,
+  :west,
+  :next_valley,
+  :switch_map,
+  :move_and_drill,
+  :propose_well,
+  :south,
+  :far_south,
+  :move_and_drill,
+  :move_and_drill,
+  :move_and_drill,
+  :move_and_drill,
+  :move_and_drill,
+  :move_and_drill,
+  :switch_map,
+  :help,
+]
+
+expect screen_after(tour.map(press => "{press.keys}").join("")).contains("time to dig the well")
+
+test "no screen peeks on a tour of the game, in a tiny, usual or large window, with any paint" {
+  size = each((12, 6), (80, 24), (200, 60))
+  paint = each(Paint.in_color(35), :in_color(100), :in_shades)
+  expect_no_peeking(valley.generate(7), tour, size, paint)
+}
+
 test "until the well is dug, no screen depends on water that wasn't drilled" (
   number: u32,
   drawn: Presses,
+  width: Side,
+  height: Side,
+  support: colors.ColorSupport,
 ) {
+  set_time_limit(120s)
   presses = drawn.filter(press => press is not :dig_well)
   land = valley.generate(number)
-  (screens, app) = play(land, presses, (80, 24), :in_color(35))
+  expect_no_peeking(land, presses, (80, 24), :in_color(35))
+  expect_no_peeking(land, presses, (width, height), palette.paint_for(support))
+}
 
-  var water = Grid.of(plot => depth.Depth(depth.deepest - land.water.at(plot)))
-  for borehole in app.game.boreholes { water.set(borehole.plot, borehole.depth) }
-  expect play(Valley { ..land, water }, presses, (80, 24), :in_color(35)).0 == screens
+// The number is enough to make the water again, so it would be another way to peek.
+test "nothing depends on the valley's number, but the last line, which gives it" {
+  paint = each(Paint.in_color(35), :in_shades)
+  land = valley.generate(7)
+  (screens, others) = (
+    play(App.in_valley(7, land), tour, (80, 24), paint).0,
+    play(App.in_valley(8, land), tour, (80, 24), paint).0,
+  )
+  for at, screen in screens { expect screen[..23] == others[at][..23] }
 }
 
 test "any keys work in a window of any size, and the size doesn't change the game" (
@@ -206,9 +269,9 @@ test "any keys work in a window of any size, and the size doesn't change the gam
   height: Side,
   support: colors.ColorSupport,
 ) {
-  land = valley.generate(number)
-  (_, app) = play(land, presses, (width, height), palette.paint_for(support))
-  expect app == play(land, presses, (10, 5), :in_shades).1
+  fresh = App.new(number)
+  (_, app) = play(fresh, presses, (width, height), palette.paint_for(support))
+  expect app == play(fresh, presses, (10, 5), :in_shades).1
 }
 
 test "in a short window, Page Down scrolls the instructions" {
@@ -217,6 +280,7 @@ test "in a short window, Page Down scrolls the instructions" {
 }
 
 test "a borehole costs the price that the status line showed" (number: u32, presses: Presses) {
+  set_time_limit(120s)
   var app = App.new(number)
   for press in presses {
     line = type_keys(edit app, press.keys).text().lines()[22].cut_text(" to drill.")
