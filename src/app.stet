@@ -1,4 +1,6 @@
 // The state of the interface, and what the player can do to it.
+part app_secrecy
+
 import ./depth { Depth }
 import ./game { Game, Refusal }
 import ./grid { Direction, Grid, Plot }
@@ -52,6 +54,12 @@ pub fn App.in_valley(valley_number: u32, take land: Valley) -> App {
 
 pub spec fn App.is_at_start_of(self, number: u32) -> Bool {
   @valley_number == number and @game.is_fresh() and @layer is :estimate and @notice is none
+}
+
+// The valleys' numbers may differ too, since a number is enough to make the water again.
+pub spec fn App.looks_like(self, other: App) -> Bool {
+  @game.looks_like(other.game)
+    and (@rig, @layer, @notice, @prompt) == (other.rig, other.layer, other.notice, other.prompt)
 }
 
 pub fn App.is_over(self) -> Bool { @game.well is not none }

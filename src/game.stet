@@ -50,6 +50,18 @@ pub spec fn Game.is_fresh(self) -> Bool {
 // This lets other modules' claims name the valley. Their code can't call it.
 pub spec fn Game.land(self) -> Valley { @valley }
 
+// Says that a player can't tell two unfinished games apart. Their water may differ under every plot
+// that hasn't been drilled.
+pub spec fn Game.looks_like(self, other: Game) -> Bool {
+  @well is none
+    and other.well is none
+    and @valley.ground == other.valley.ground
+    and @money == other.money
+    and @boreholes == other.boreholes
+}
+
+pub fn Game.ground(self) -> read Grid<Ground> { @valley.ground }
+
 pub fn Game.ground_at(self, plot: Plot) -> Ground { @valley.ground.at(plot) }
 
 pub fn Game.price_at(self, plot: Plot) -> Dollars { price(@ground_at(plot)) }

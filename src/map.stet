@@ -1,6 +1,5 @@
 // Draws the valley, stretched to fill a frame of any size.
 import extra/tui { Frame, Style }
-import ./game { Game }
 import ./grid { Grid, Plot }
 import ./palette { Band, Paint, Rgb, Scale }
 import ./valley { Ground }
@@ -14,11 +13,12 @@ pub table ground_symbol(ground: Ground) -> Str {
   :rock   => "▲"
 }
 
-// With no shading, it shows the bare ground.
-pub fn draw(edit frame: Frame, game: Game, shading: Shading?, paint: Paint) {
+// With no shading, it shows the bare ground. It isn't given the game, so it can't peek at the
+// water.
+pub fn draw(edit frame: Frame, land: Grid<Ground>, shading: Shading?, paint: Paint) {
   for row in 0..frame.rows {
     for column in 0..frame.columns {
-      ground = game.ground_at(plot_of(frame, column, row))
+      ground = land.at(plot_of(frame, column, row))
       bands = shading.map(shown => shown.bands_at(frame, column, row))
       match paint {
         :in_color(contrast) => put_colored(edit frame, column, row, ground, bands, contrast)

@@ -1,9 +1,9 @@
 import extra/tui { Color }
 import ./fixtures { sloping_valley }
 
-fn drawn(size: (Int, Int), game: Game, shading: Shading?, paint: Paint = :in_color(35)) -> Frame {
+fn drawn(size: (Int, Int), shading: Shading?, paint: Paint = :in_color(35)) -> Frame {
   var frame = Frame.new(size)
-  draw(edit frame, game, shading, paint)
+  draw(edit frame, sloping_valley().ground, shading, paint)
   frame
 }
 
@@ -12,13 +12,13 @@ fn backgrounds(frame: Frame, row: Int) -> List<Color> {
 }
 
 test "the map shows rock and gravel" {
-  lines = drawn((80, 20), Game.new(sloping_valley()), none).text().lines().map(line => "{line}")
+  lines = drawn((80, 20), none).text().lines().map(line => "{line}")
   expect lines[0].count("▲") == 40 and lines[1].count("·") == 40 and lines[2].is_blank()
 }
 
 test "shading fills the frame, and runs through every band in order" {
   values = Grid.of(plot => plot.column * 800 / 39)
-  frame = drawn((200, 50), Game.new(sloping_valley()), Shading { scale: :depth, values })
+  frame = drawn((200, 50), Shading { scale: :depth, values })
   var colors = backgrounds(frame, 49)
   expect colors.size == 200
   colors.dedup()
@@ -27,7 +27,7 @@ test "shading fills the frame, and runs through every band in order" {
 
 test "with no colors, the shading is drawn in shades, and the rock still shows" {
   values = Grid.of(plot => plot.column * 800 / 39)
-  frame = drawn((80, 20), Game.new(sloping_valley()), Shading { scale: :depth, values }, :in_shades)
+  frame = drawn((80, 20), Shading { scale: :depth, values }, :in_shades)
   var shades = frame.text().lines()[10].char_list()
   shades.dedup()
   expect shades == "█▓▒░:".char_list() and frame.text().count("▲") == 20

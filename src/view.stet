@@ -25,10 +25,14 @@ table movement_keys(direction: Direction) -> (Key, Char, Char) {
 
 // This runs again after every key, so the state may change only inside a handler.
 pub fn show(edit app: App, paint: Paint) {
+  // Only the keys drill or dig, so nothing that draws can peek by trying that on a copy.
+  claim never uses App.drill except [handle_keys]
+  claim never uses App.dig_well except [answer_prompt]
+
   shading = shading_for(app)
   header(app)
   ui.canvas((edit frame) => {
-    map.draw(edit frame, app.game, shading, paint)
+    map.draw(edit frame, app.game.ground(), shading, paint)
     marks.draw(edit frame, marks_for(app), app.rig)
   })
 
@@ -47,6 +51,20 @@ pub fn show(edit app: App, paint: Paint) {
   if app.prompt is some(prompt) { answer_prompt(edit app, prompt) } else { handle_keys(edit app) }
 }
 
+// Two games that differ only in water that wasn't drilled give the same things to draw. `show` and
+// `header` should take all that they say about the water from these.
+pub proof fn nothing_shown_peeks(app: App, other: App) {
+  require app.looks_like(other)
+
+  claim shading_for(app) == shading_for(other)
+  claim marks_for(app) == marks_for(other)
+  claim app.game.ground() == other.game.ground()
+  claim app.layers() == other.layers()
+  claim standing(app) == standing(other)
+  claim status.line(app) == status.line(other)
+  claim key_hints(app) == key_hints(other)
+}
+
 fn shading_for(app: App) -> Shading? {
   values = match app.layer {
     :estimate => (try app.estimates()).map(estimate => Int(estimate.depth))
@@ -58,17 +76,14 @@ fn shading_for(app: App) -> Shading? {
 }
 
 fn marks_for(app: App) -> List<Mark> {
-  var all = List<Mark>()
-  if app.game.outcome() is some(outcome) {
-    all.push(Mark { symbol: marks.well, site: outcome.well })
-    all.push(Mark { symbol: marks.best_site, site: outcome.best })
-  }
-
-  for site in app.game.boreholes { all.push(Mark { symbol: marks.borehole, site }) }
+  boreholes = app.game.boreholes.map(site => Mark { symbol: marks.borehole, site })
+  outcome = app.game.outcome() else return boreholes
+  well = Mark { symbol: marks.well, site: outcome.well }
+  best = Mark { symbol: marks.best_site, site: outcome.best }
 
   // A plot gets one mark, so that its depth isn't written twice.
   var seen = Set<Plot>()
-  all.filter(mark => seen.add(mark.site.plot))
+  ([well, best] + boreholes).filter(mark => seen.add(mark.site.plot))
 }
 
 fn header(app: App) {
