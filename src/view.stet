@@ -9,6 +9,7 @@ import ./map { Shading }
 import ./marks { Mark }
 import ./palette { Paint }
 import ./status
+import ./survey
 
 // How many plots the rig moves while Shift is held.
 const long_move = 5
@@ -66,6 +67,25 @@ pub proof fn nothing_shown_peeks(app: App, other: App) {
 }
 
 fn shading_for(app: App) -> Shading? {
+  claim (result is none) == (app.layer is not :truth and app.game.boreholes.is_empty())
+  claim if result is some(shading) {
+    shading.scale == if app.layer is :uncertainty { :uncertainty } else { :depth }
+  }
+
+  // Each map is colored by its own numbers, and the estimates are made from the boreholes alone.
+  claim if result is some(shading) and survey.estimate(app.game.boreholes) is some(estimates) {
+    every plot: Plot {
+      (if app.layer is :estimate { shading.values.at(plot) == estimates.at(plot).depth })
+        and (if app.layer is :uncertainty {
+          shading.values.at(plot) == estimates.at(plot).uncertainty
+        })
+    }
+  }
+
+  claim if result is some(shading) and app.layer is :truth {
+    every plot: Plot { shading.values.at(plot) == app.game.land().water.at(plot) }
+  }
+
   values = match app.layer {
     :estimate => (try app.estimates()).map(estimate => Int(estimate.depth))
     :uncertainty => (try app.estimates()).map(estimate => Int(estimate.uncertainty))
@@ -76,6 +96,11 @@ fn shading_for(app: App) -> Shading? {
 }
 
 fn marks_for(app: App) -> List<Mark> {
+  claim every mark in result { mark.site.depth == app.game.land().water.at(mark.site.plot) }
+  claim if not app.is_over() {
+    result == app.game.boreholes.map(site => Mark { symbol: marks.borehole, site })
+  }
+
   boreholes = app.game.boreholes.map(site => Mark { symbol: marks.borehole, site })
   outcome = app.game.outcome() else return boreholes
   well = Mark { symbol: marks.well, site: outcome.well }
