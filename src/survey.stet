@@ -2,6 +2,8 @@
 // only that nearby plots tend to be alike, and has no opinion of its own about how deep water lies.
 //
 // This module is given nothing but the samples, so it can't peek at the valley.
+part survey_certainty
+
 import ./depth { Depth }
 import ./grid { Grid, Plot }
 
@@ -31,6 +33,16 @@ pub fn estimate(samples: [Sample]) -> Grid<Estimate>? {
   claim if result is some(estimates) {
     every sample in samples {
       estimates.at(sample.plot) == Estimate { depth: sample.depth, uncertainty: 0 }
+    }
+  }
+
+  // Everywhere else, the uncertainty is the surface's.
+  claim if result is some(estimates) {
+    krige(samples) returns _ and every plot: Plot {
+      if samples.all(sample => sample.plot != plot) {
+        deviation_of(krige(samples).variance.at(plot)) returns _
+          and estimates.at(plot).uncertainty == deviation_of(krige(samples).variance.at(plot))
+      }
     }
   }
 
@@ -64,6 +76,8 @@ fn krige(samples: [Sample]) -> Surface {
 }
 
 fn Surface.add(edit self, sample: Sample) {
+  claim every plot: Plot { has_not_risen(@variance.at(plot), (old @variance).at(plot)) }
+
   deviation = @variance.at(sample.plot).sqrt()
   surprise = (F64(sample.depth) - @mean.at(sample.plot)) / deviation
   layer = Grid.of(plot => @covariance(plot, sample.plot) / deviation)
@@ -80,12 +94,13 @@ fn Surface.covariance(self, a: Plot, b: Plot) -> F64 {
 }
 
 fn Surface.estimate_at(self, plot: Plot) -> Estimate {
-  // A steep trend can carry the mean past the depths that water can have, and at a borehole,
-  // rounding can leave the variance just below zero.
+  // A steep trend can carry the mean past the depths that water can have.
   mean = @mean.at(plot).clamp(0.0, F64(depth.deepest))
-  deviation = max(@variance.at(plot), 0.0).sqrt()
-  Estimate { depth: Depth(rounded(mean)), uncertainty: Size(rounded(deviation)) }
+  Estimate { depth: Depth(rounded(mean)), uncertainty: deviation_of(@variance.at(plot)) }
 }
+
+// At a borehole, rounding can leave the variance just below zero.
+fn deviation_of(variance: F64) -> Size { Size(rounded(max(variance, 0.0).sqrt())) }
 
 fn rounded(value: F64) -> Int {
   value.round().to_int() else panic("kriging gives finite numbers")

@@ -121,6 +121,25 @@ test "a new sample shrinks the uncertainty around it, and raises it nowhere" (dr
   }
 }
 
+// The test above leaves these out, since the change may be too small to show.
+test "even in a crowd of boreholes, a new one lowers the variance of each plot beside it" (
+  corner: Plot,
+  drawn: Samples,
+) {
+  samples = without_repeats(drawn.first_items(8).map(sample => {
+    plot = corner.moved(:east, u8(sample.plot.column % 3)).moved(:south, u8(sample.plot.row % 3))
+    Sample { ..sample, plot }
+  }))
+
+  if samples.size < 2 { return }
+  (before, after) = (krige(samples[..samples.size - 1]), krige(samples))
+  for direction in Direction.all {
+    neighbor = samples[samples.size - 1].plot.moved(direction, 1)
+    if samples.any(sample => sample.plot == neighbor) { continue }
+    expect after.variance.at(neighbor) < before.variance.at(neighbor)
+  }
+}
+
 test "the truth is within the stated uncertainty about two times in three" {
   var rng = random.new(1), inside = 0
   count = each(2, 4, 8)
