@@ -32,17 +32,11 @@ pub fn Plot.distance_to(self, other: Plot) -> F64 {
   F64(across * across + down * down).sqrt()
 }
 
-// Every plot, in reading order.
+// Every plot, in reading order. A proof can't see a constant's value, so its type has to say that.
 pub type AllPlots = List<Plot>
   where it.size == plot_count and every at in 0..it.size { it[at] == plot_at(at) }
 
 pub const plots: AllPlots = List.filled_by(plot_count, at => plot_at(at))
-
-pub proof fn is_listed(plot: Plot) {
-  claim plots.has(plot)
-
-  prove plots[plot.index()] == plot
-}
 
 fn plot_at(at: Size) -> Plot { Plot { column: at % columns, row: at / columns } }
 

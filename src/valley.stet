@@ -48,7 +48,6 @@ pub fn generate(number: u32) -> Valley {
 pub fn Valley.best_site(self) -> Plot {
   claim every plot: Plot { @water.at(result) <= @water.at(plot) }
 
-  prove every plot: Plot { grid.plots.has(plot) } by { grid.is_listed(plot) }
   grid.plots.min_by(plot => @water.at(plot)) else panic("a valley has plots")
 }
 
@@ -68,7 +67,6 @@ fn generate_water(number: u32) -> Grid<Depth> {
 fn is_smooth(water: Grid<Depth>) -> Bool {
   claim if result { has_no_cliff_or_crease(water) }
 
-  prove every plot: Plot { grid.plots.has(plot) } by { grid.is_listed(plot) }
   grid.plots.all(plot => [Direction.east, :south].all(direction => {
     (next, last) = (plot.moved(direction, 1), plot.moved(direction, 2))
     slope = water.at(next) - water.at(plot)
