@@ -70,6 +70,14 @@ test "--valley chooses the valley" {
   expect last_screen().contains("Water at 9.1 m")
 }
 
+test "without --valley, it's one of 100,000, at random" {
+  run_as_written()
+  Random.below.answer_next(4321)
+  Stdin.after(1s, " q")
+  expect main() == 0 and last_screen().contains("Valley 4321")
+  expect Random.below(100_000) called
+}
+
 test "a valley's number has to be in range" {
   run_as_written()
   Env.arguments = ["--valley", each("-1", "4294967296", "wet")]

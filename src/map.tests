@@ -16,6 +16,22 @@ test "the map shows rock and gravel" {
   expect lines[0].count("▲") == 40 and lines[1].count("·") == 40 and lines[2].is_blank()
 }
 
+test "before the first borehole, each kind of ground has its own color" {
+  frame = drawn((80, 20), none)
+  for row, ground in [Ground.rock, :gravel, :soil] {
+    expect backgrounds(frame, row) == List.filled(80, palette.ground_color(ground).color())
+  }
+}
+
+test "with 16 colors, the ground's symbols are black or white, so that they can't vanish" {
+  values = Grid.of(plot => plot.column * 800 / 39)
+  shading = Shading { scale: each(Scale.all), values }
+  frame = drawn((80, 20), shading, palette.paint_for(:ansi16))
+  symbols = frame.runs()[0].filter(run => run.text.contains("▲"))
+  expect symbols.size == 40
+  expect symbols.all(run => run.style.color is :rgb(0, 0, 0) | :rgb(255, 255, 255))
+}
+
 test "shading fills the frame, and runs through every band in order" {
   values = Grid.of(plot => plot.column * 800 / 39)
   frame = drawn((200, 50), Shading { scale: :depth, values })

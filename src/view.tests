@@ -48,6 +48,13 @@ test "drilling takes the money and reports the reading" {
   expect not screen_after("dl ").contains("best yet")
 }
 
+test "a reading is the best yet only if it's shallower than all of the others" {
+  expect screen_after("dkd").contains("best yet") and not screen_after("djd").contains("best yet")
+
+  level = Valley { ..sloping_valley(), water: Grid.of(_ => depth.Depth(300)) }
+  expect not frame_after("dld", level).text().contains("best yet")
+}
+
 test "a refusal says why, and costs nothing" {
   expect screen_after("dd").contains("already drilled") and screen_after("dd").contains("$700 left")
   expect screen_after("KKdldldld").contains("It costs $250 to drill here, and you have $50.")
@@ -75,6 +82,7 @@ test "the legend has the scale of the map that's shown, and the prices" {
   expect screen_after("").contains("0 m     20 m    40 m    60 m")
   expect screen_after("v").contains("±0 m    ±8 m    ±16 m   ±24 m")
   expect screen_after("").contains("soil $100  · gravel $150  ▲ rock $250")
+  expect screen_after("wy").contains("W your well  ★ best site  ● borehole")
 }
 
 test "w asks before it digs the well, and any key but y is a no" {
@@ -135,6 +143,21 @@ test "the well reveals the water, the best site and the score" {
   expect screen_after("HHHHKKwy").contains("Perfect!")
 }
 
+test "the verdict goes by how much deeper the well is than the best site" {
+  (keys, verdict) = each(
+    ("j", "The village rejoices! Your well is 10.1 m"),
+    ("ll", "The village rejoices! Your well is 12.0 m"),
+    ("llj", "A good well. Your well is 12.1 m"),
+    ("Lll", "A good well. Your well is 17.0 m"),
+    ("Lllj", "It will do. Your well is 17.1 m"),
+    ("LLL", "It will do. Your well is 25.0 m"),
+    ("LLLj", "That's a long rope. Your well is 25.1 m"),
+    ("LLLLLL", "That's a long rope. Your well is 40.0 m"),
+    ("LLLLLLj", "A weary haul. Your well is 40.1 m"),
+  )
+  expect screen_after("HHHHKK{keys}wy").contains(verdict)
+}
+
 test "the true map is shown only once the well is dug, and doesn't depend on the boreholes" {
   expect not screen_after("dvv").contains("True depth")
   expect map_after("dwy")[18] == map_after("wy")[18]
@@ -154,6 +177,9 @@ test "n starts the next valley, but never in the middle of a game" {
 
 test "? shows all of the instructions, and the key that closes them does nothing else" {
   expect screen_after("?").contains("has $800") and screen_after("?").contains("Press any key")
+  expect screen_after("?")
+    .contains("You score 20 for each meter that the well is shallower than 80 m,")
+  expect screen_after("?").contains("1 for each $5 left.")
   expect screen_after("?{each("d", "w", "l", "?")}") == screen_after("")
 }
 
