@@ -52,8 +52,14 @@ pub fn App.in_valley(valley_number: u32, take land: Valley) -> App {
   App { valley_number, game: Game.new(land) }
 }
 
+// Every game starts alike, so the start gives no hint of the water.
 pub spec fn App.is_at_start_of(self, number: u32) -> Bool {
-  @valley_number == number and @game.is_fresh() and @layer is :estimate and @notice is none
+  @valley_number == number
+    and @game.is_fresh()
+    and @rig == grid.center
+    and @layer is :estimate
+    and @notice is none
+    and @prompt is none
 }
 
 // The valleys' numbers may differ too, since a number is enough to make the water again.
