@@ -78,6 +78,18 @@ test "the map marks the rig, and each borehole with its reading" {
   expect screen_after("dHHdK").contains("●31.0") and screen_after("dHHdK").contains("●21.0")
 }
 
+test "the borehole under the rig doesn't put its reading beside another borehole" {
+  // The first finds 31.0 m, and the one to its northwest finds 29.9 m.
+  screen = screen_after("dkhdjl")
+  expect screen.contains("●29.9") and not screen.contains("●31.0")
+}
+
+test "in a short window, two boreholes in one cell show the reading of the one under the rig" {
+  (keys, shown, hidden) = each(("djd", "31.1", "31.0"), ("djdk", "31.0", "31.1"))
+  map_rows = frame_after(keys, size: (80, 14)).text().lines()[1..11].join("\n")
+  expect map_rows.contains(shown) and not map_rows.contains(hidden)
+}
+
 test "the legend has the scale of the map that's shown, and the prices" {
   expect screen_after("").contains("0 m     20 m    40 m    60 m")
   expect screen_after("v").contains("±0 m    ±8 m    ±16 m   ±24 m")
