@@ -1,0 +1,145 @@
+// These tests read the numbers on whole screens as a player would, and check that each one says
+// what it seems to. They use none of the code that places them.
+import random { Rng }
+import extra/tui { Frame }
+import ./app { App }
+import ./depth { Depth }
+import ./grid { Grid, Plot }
+import ./player { Side, keys_to, type_keys }
+import ./valley { Ground, Valley }
+
+// A column and a row of the map.
+type Cell = (Int, Int)
+
+data Label { reading: Int, row: Int, first_column: Int, last_column: Int }
+
+data ShownMap { symbols: Map<Cell, Char>, labels: List<Label> }
+
+// There's a header above the map, and three rows below it.
+fn read_map(frame: Frame) -> ShownMap {
+  var symbols = Map<Cell, Char>(), labels = List<Label>()
+  for row, line in frame.text().lines()[1..frame.rows - 3] {
+    var digits = ""
+    for column, char in "{line} ".char_list() {
+      if char is '●' | 'W' | '★' { symbols[(column, row)] = char }
+      if char is '0'..='9' | '.' {
+        digits.push_char(char)
+      } else if not digits.is_empty() {
+        reading = digits.replace(".", "").to_int() else panic("a label has digits")
+        labels.push(Label {
+          reading,
+          row,
+          first_column: column - digits.size,
+          last_column: column - 1,
+        })
+
+        digits.clear()
+      }
+    }
+  }
+
+  ShownMap { symbols, labels }
+}
+
+// A number belongs to the marks beside it, or if there are none, to those just above or below it.
+fn ShownMap.owners_of(self, label: Label) -> List<Cell> {
+  beside = @symbols.keys().filter(((column, row)) => {
+    row == label.row and (column == label.first_column - 1 or column == label.last_column + 1)
+  })
+
+  if not beside.is_empty() { return beside }
+  @symbols.keys().filter(((column, row)) => {
+    (row - label.row).abs() == 1 and label.first_column <= column <= label.last_column
+  })
+}
+
+fn cell_over(plot: Plot, frame: Frame) -> Cell {
+  ((2 * plot.column + 1) * frame.columns / 80, (2 * plot.row + 1) * (frame.rows - 4) / 40)
+}
+
+// Each plot has a depth of its own, so a number says which plot it came from.
+fn numbered_valley(best_site: Plot) -> Valley {
+  Valley {
+    ground: Grid.of(_ => Ground.soil),
+    water: Grid.of(plot => {
+      Depth((plot.column - best_site.column + 40 * (plot.row - best_site.row)).floor_mod(800))
+    }),
+  }
+}
+
+// The plots that have a mark, and the symbol that each should have.
+fn sites_of(app: App, best_site: Plot) -> Map<Plot, Char> {
+  var sites = Map.of(app.game.boreholes, borehole => (borehole.plot, '●'))
+  if app.game.well is some(well) {
+    sites[best_site] = '★'
+    sites[well] = 'W'
+  }
+
+  sites
+}
+
+fn expect_true_marks(land: Valley, app: App, frame: Frame) {
+  shown = read_map(frame)
+  sites = sites_of(app, land.best_site())
+  expect Set.of(shown.symbols.keys()) == Set.of(sites.keys().map(plot => cell_over(plot, frame)))
+
+  var labeled = Set<Cell>()
+  for label in shown.labels {
+    plot = sites.keys().first_where(site => land.water.at(site) == label.reading)
+      else panic("no site has this depth")
+    cell = cell_over(plot, frame)
+    expect shown.owners_of(label) == [cell] and shown.symbols[cell] == sites[plot]
+    expect labeled.add(cell)
+
+    // The status line is about the plot under the rig, so the map has to agree with it.
+    expect if sites.has(app.rig) and cell == cell_over(app.rig, frame) {
+      plot == app.rig
+    } else {
+      true
+    }
+  }
+}
+
+// Returns eight plots, all within a few of each other, so that their marks compete for room.
+fn crowd_at(corner: Plot, edit rng: Rng) -> List<Plot> {
+  List.filled_by(8, _ => corner.moved(:east, u8(rng.below(6))).moved(:south, u8(rng.below(4))))
+}
+
+test "every site is marked, and each number on the map reads as the depth at its own mark" (
+  corner: Plot,
+  seed: u32,
+  width: Side,
+  height: Side,
+) {
+  set_time_limit(120s)
+  var rng = random.new(seed)
+  (sites, visits) = (crowd_at(corner, edit rng), crowd_at(corner, edit rng))
+  land = numbered_valley(best_site: visits[0])
+
+  var app = App.in_valley(1, land)
+  drilling = sites[1..].map(plot => "{keys_to(plot)}d")
+  for keys in drilling + ["{keys_to(sites[0])}wy"] + visits.map(keys_to) {
+    _ = type_keys(edit app, keys, size: (1, 1))
+    for size in [(80, 24), (1 + width, 5 + height / 2)] {
+      frame = type_keys(edit app, "", size)
+      expect_true_marks(land, app, frame)
+    }
+  }
+}
+
+test "marks that are well apart all have their depths, wherever the rig is" (rig: Plot) {
+  land = numbered_valley(Plot { column: 39, row: 19 })
+  var app = App.in_valley(1, land)
+  drilling = [(0, 0), (39, 0), (0, 19), (10, 10), (30, 10)].map(((column, row)) => {
+    "{keys_to(Plot { column, row })}d"
+  })
+
+  _ = type_keys(
+    edit app,
+    "{drilling.join("")}{keys_to(grid.center)}wy{keys_to(rig)}",
+    size: (10, 5),
+  )
+  frame = type_keys(edit app, "")
+  expect_true_marks(land, app, frame)
+  expect read_map(frame).labels.size == 7
+}
