@@ -7,7 +7,7 @@
 
 ## Rules that must always hold
 1. The maps never peek. Until I dig the well, all that I see of the water comes from my own boreholes.
-2. At every borehole, the estimate is exactly what I measured there.
+2. At every borehole, the estimate is exactly what I measured there, and so is the number beside it.
 3. Each borehole makes the map more certain around it, and less certain nowhere.
 4. The water lies in smooth shapes, and nothing that I do moves it. Boreholes and the well find the same water that's revealed at the end.
 5. I pay the price shown, once for each borehole, and more on rock. I can't overspend, and I can always dig my one well.
@@ -24,6 +24,6 @@
 - Running out of money doesn't end the game. The player still chooses where to dig.
 - At the question before the well, any key but `y` or `Y` means no, and so does `y` with Alt or Ctrl. A key that closes that question or the instructions does nothing else, except that `q` quits from the instructions. Ctrl-C, Ctrl-Z and Ctrl-L work as usual, and close neither.
 - After the well, the rig still moves, to compare the estimate with the truth. The next valley is the one with the next number.
-- A borehole's depth is left off the map if there's no room for all of it.
+- A mark's depth is left off the map if there's no room for all of it, or if it could be taken for another mark's. In a small window, marks can share a cell, and the one under the rig is shown.
 - With no colors, as under NO_COLOR, the maps are drawn in shades.
 - Nothing is saved. Quitting abandons the game without asking.

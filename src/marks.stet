@@ -16,42 +16,61 @@ pub const best_site = "★"
 
 pub data Mark { symbol: Text, site: Sample }
 
-// Where marks share a cell, the earlier one is shown.
+// A column and a row of the frame.
+type Cell = (Int, Int)
+
+// Where marks share a cell, the one on the rig's plot is shown, or else the earliest.
 pub fn draw(edit frame: Frame, marks: [Mark], rig: Plot) {
   (rig_column, rig_row) = map.cell_of(frame, rig)
   frame.put(rig_column - 1, rig_row, "[+]", rig_style)
 
-  var taken = Set.of(span(rig_column - 1, rig_row, 3))
-  for mark in reverse marks {
+  var marked = Set<Cell>()
+  shown = marks
+    .sorted_by(mark => mark.site.plot != rig)
+    .filter(mark => marked.add(map.cell_of(frame, mark.site.plot)))
+  for mark in shown {
     (column, row) = map.cell_of(frame, mark.site.plot)
     is_under_rig = row == rig_row and (column - rig_column).abs() <= 1
     frame.put(column, row, mark.symbol, if is_under_rig { rig_style } else { label_style })
-    taken.add((column, row))
   }
 
-  for mark in marks { draw_label(edit frame, mark.site, edit taken) }
+  var taken = marked.union(Set.of(span(rig_column - 1, rig_row, 3)))
+  for mark in shown { draw_label(edit frame, mark.site, marked, edit taken) }
 }
 
-// A label that was partly covered would read as another number, so it goes wherever all of it fits,
-// or else is left out. The status line still gives the depth when the rig is there.
-fn draw_label(edit frame: Frame, site: Sample, edit taken: Set<(Int, Int)>) {
+// A label goes in the first place where all of it fits and it can't be taken for another mark's, or
+// else is left out. The status line still gives the depth when the rig is there.
+fn draw_label(edit frame: Frame, site: Sample, marked: Set<Cell>, edit taken: Set<Cell>) {
   label = depth.in_meters(site.depth)
-  (column, row) = map.cell_of(frame, site.plot)
   width = label.size
-  for (across, down) in [(1, 0), (-width, 0), (-1, -1), (-1, 1), (2 - width, -1), (2 - width, 1)] {
-    cells = span(column + across, row + down, width)
-    if cells.all(cell => is_inside(frame, cell) and not taken.has(cell)) {
-      frame.put(column + across, row + down, label, label_style)
-      taken.extend(span(column + across - 1, row + down, width + 2))
+  own = map.cell_of(frame, site.plot)
+  for (across, down) in label_offsets(width) {
+    (column, row) = (own.0 + across, own.1 + down)
+    cells = span(column, row, width)
+    has_room = cells.all(cell => is_inside(frame, cell))
+      and span(column - 1, row, width + 2).all(cell => cell == own or not taken.has(cell))
+
+    // Beside its mark, a label plainly belongs to that one, whatever is above or below.
+    above_and_below = span(column, row - 1, width) + span(column, row + 1, width)
+    is_clear = down == 0 or above_and_below.all(cell => cell == own or not marked.has(cell))
+    if has_room and is_clear {
+      frame.put(column, row, label, label_style)
+      taken.extend(cells)
       return
     }
   }
 }
 
-fn span(column: Int, row: Int, width: Size) -> List<(Int, Int)> {
+// Where a label may start, from its mark: beside it if possible, or else above or below it.
+fn label_offsets(width: Size) -> List<(Int, Int)> {
+  above_or_below = [-1, 2 - width, 0, 1 - width].flat_map(across => [(across, -1), (across, 1)])
+  [(1, 0), (-width, 0)] + above_or_below
+}
+
+fn span(column: Int, row: Int, width: Size) -> List<Cell> {
   List.filled_by(width, offset => (column + offset, row))
 }
 
-fn is_inside(frame: Frame, cell: (Int, Int)) -> Bool {
+fn is_inside(frame: Frame, cell: Cell) -> Bool {
   0 <= cell.0 < frame.columns and 0 <= cell.1 < frame.rows
 }
