@@ -5,7 +5,7 @@ import extra/tui { Frame }
 import ./app { App }
 import ./depth { Depth }
 import ./grid { Grid, Plot }
-import ./player { Side, keys_to, type_keys }
+import ./player { Side, type_keys }
 import ./valley { Ground, Valley }
 
 // A column and a row of the map.
@@ -100,6 +100,13 @@ fn expect_true_marks(land: Valley, app: App, frame: Frame) {
   }
 }
 
+fn move_to(edit app: App, plot: Plot) {
+  app.move_rig(:west, 255)
+  app.move_rig(:north, 255)
+  app.move_rig(:east, u8(plot.column))
+  app.move_rig(:south, u8(plot.row))
+}
+
 // Returns eight plots, all within a few of each other, so that their marks compete for room.
 fn crowd_at(corner: Plot, edit rng: Rng) -> List<Plot> {
   List.filled_by(8, _ => corner.moved(:east, u8(rng.below(6))).moved(:south, u8(rng.below(4))))
@@ -117,9 +124,10 @@ test "every site is marked, and each number on the map reads as the depth at its
   land = numbered_valley(best_site: visits[0])
 
   var app = App.in_valley(1, land)
-  drilling = sites[1..].map(plot => "{keys_to(plot)}d")
-  for keys in drilling + ["{keys_to(sites[0])}wy"] + visits.map(keys_to) {
-    _ = type_keys(edit app, keys, size: (1, 1))
+  for at, plot in sites + visits {
+    move_to(edit app, plot)
+    if at < 7 { app.drill() }
+    if at == 7 { _ = type_keys(edit app, "wy") }
     for size in [(80, 24), (1 + width, 5 + height / 2)] {
       frame = type_keys(edit app, "", size)
       expect_true_marks(land, app, frame)
@@ -130,15 +138,14 @@ test "every site is marked, and each number on the map reads as the depth at its
 test "marks that are well apart all have their depths, wherever the rig is" (rig: Plot) {
   land = numbered_valley(Plot { column: 39, row: 19 })
   var app = App.in_valley(1, land)
-  drilling = [(0, 0), (39, 0), (0, 19), (10, 10), (30, 10)].map(((column, row)) => {
-    "{keys_to(Plot { column, row })}d"
-  })
+  for (column, row) in [(0, 0), (39, 0), (0, 19), (10, 10), (30, 10)] {
+    move_to(edit app, Plot { column, row })
+    app.drill()
+  }
 
-  _ = type_keys(
-    edit app,
-    "{drilling.join("")}{keys_to(grid.center)}wy{keys_to(rig)}",
-    size: (10, 5),
-  )
+  move_to(edit app, grid.center)
+  _ = type_keys(edit app, "wy")
+  move_to(edit app, rig)
   frame = type_keys(edit app, "")
   expect_true_marks(land, app, frame)
   expect read_map(frame).labels.size == 7

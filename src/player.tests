@@ -2,7 +2,6 @@
 import extra/term_ui as ui
 import extra/tui { Frame }
 import ./app { App }
-import ./grid { Plot }
 import ./palette { Paint }
 import ./view
 
@@ -28,11 +27,6 @@ pub type Presses = List<Press> where it.size <= 30
 
 // A window's width or height.
 pub type Side = Int where 0 <= it <= 90
-
-// Moves the rig to this plot from anywhere.
-pub fn keys_to(plot: Plot) -> Text {
-  "{"H".repeat(8)}KKKK{"l".repeat(plot.column)}{"j".repeat(plot.row)}"
-}
 
 // Types the keys, and returns the screen that they leave.
 pub fn type_keys(
