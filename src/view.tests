@@ -339,3 +339,8 @@ test "a step that comes at the wrong time does nothing" {
   each(app.dig_well(), app.start_next_valley())
   expect app == before
 }
+
+test "a window that's a little too narrow doesn't cut the price of rock to $25" {
+  legend = "{frame_after("", size: (each(72, 73), 24)).text().lines()[21]}"
+  expect legend.contains("$150") and not legend.contains("$2")
+}
