@@ -150,3 +150,35 @@ test "marks that are well apart all have their depths, wherever the rig is" (rig
   expect_true_marks(land, app, frame)
   expect read_map(frame).labels.size == 7
 }
+
+// A number that ends in an ellipsis is plainly cut short, so it's left out.
+fn whole_numbers_in(line: Str) -> List<Text> {
+  var numbers = List<Text>(), digits = ""
+  for char in "{line} ".char_list() {
+    if char is '0'..='9' | '.' {
+      digits.push_char(char)
+      continue
+    }
+
+    number = digits.trim_chars(".")
+    if not number.is_empty() and char != '…' { numbers.push("{number}") }
+    digits.clear()
+  }
+
+  numbers
+}
+
+test "no window is so narrow that a number outside the map turns into another" {
+  var app = App.in_valley(12_345, numbered_valley(best_site: Plot { column: 3, row: 3 }))
+  _ = type_keys(edit app, each("", "d", "dLd", "dLv", "dLw", "dLwy", "dLwyl", "dLwyvv"))
+  wide = type_keys(edit app, "", size: (200, 5)).text()
+  for width in 1..=80 {
+    narrow = type_keys(edit app, "", size: (width, 5)).text()
+    for row, line in narrow.lines() {
+      if row == 1 { continue }  // the map
+      for number in whole_numbers_in(line) {
+        expect whole_numbers_in(wide.lines()[row]).has(number)
+      }
+    }
+  }
+}
