@@ -25,5 +25,6 @@
 - At the question before the well, any key but `y` or `Y` means no, and so does `y` with Alt or Ctrl. A key that closes that question or the instructions does nothing else, except that `q` quits from the instructions. Ctrl-C, Ctrl-Z and Ctrl-L work as usual, and close neither.
 - After the well, the rig still moves, to compare the estimate with the truth. The next valley is the one with the next number.
 - A mark's depth is left off the map if there's no room for all of it, or if it could be taken for another mark's. In a small window, marks can share a cell, and the one under the rig is shown.
+- In a narrow window, the legend leaves out the labels that don't fit whole, and other lines end in an ellipsis.
 - With no colors, as under NO_COLOR, the maps are drawn in shades.
 - Nothing is saved. Quitting abandons the game without asking.

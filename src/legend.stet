@@ -9,22 +9,28 @@ import ./valley { Ground }
 
 const bands_per_tick = 8
 
+// A number that's cut short reads as another, so a label that doesn't fit is left out.
 pub fn draw(edit frame: Frame, scale: Scale, is_over: Bool, paint: Paint) {
   for band in 0..palette.band_count {
     tick = band / bands_per_tick * bands_per_tick
     label = tick_label(scale, tick).char_list()
     blank = if paint is :in_shades { palette.shade_of(band) } else { " " }
-    text = if label.get(band - tick) is some(char) { "{char}" } else { "{blank}" }
+    fits = 1 + tick + label.size <= frame.columns
+    text = if fits and label.get(band - tick) is some(char) { "{char}" } else { "{blank}" }
     frame.put(1 + band, 0, text, scale.color_of(band).as_background(100))
   }
 
-  symbols = if is_over {
-    "{marks.well} your well  {marks.best_site} best site  {marks.borehole} borehole"
-  } else {
-    Ground.all.map(price_label).join("  ")
+  var column = palette.band_count + 3
+  for label in symbol_labels(is_over) {
+    width = label.char_count()
+    if column + width <= frame.columns { frame.put(column, 0, label, Style {}) }
+    column += width + 2
   }
+}
 
-  frame.put(palette.band_count + 3, 0, symbols, Style {})
+fn symbol_labels(is_over: Bool) -> List<Text> {
+  if not is_over { return Ground.all.map(price_label) }
+  ["{marks.well} your well", "{marks.best_site} best site", "{marks.borehole} borehole"]
 }
 
 fn tick_label(scale: Scale, band: palette.Band) -> Text {
