@@ -12,11 +12,13 @@ with Env = FakeEnv.new(),
   Terminal = FakeTerminal.new()
 
 // Returns what the terminal showed just before the program left its full screen.
-fn last_screen() -> Text {
+fn last_frame() -> tui.Frame {
   var screen = tui.Pane.new(80, 24, 0)
   _ = screen.push(Stdout.out.cut_bytes("\x1b[?1049l").0)
-  screen.frame(0).text()
+  screen.frame(0)
 }
+
+fn last_screen() -> Text { last_frame().text() }
 
 test "q quits, and the terminal is put back" {
   // If the q were lost, the program would rightly keep running.
@@ -82,4 +84,20 @@ test "a valley's number has to be in range" {
   run_as_written()
   Env.arguments = ["--valley", each("-1", "4294967296", "wet")]
   expect main() == 2
+}
+
+// Returns the color of each of the legend's 32 steps, as a terminal of this kind is sent it.
+fn legend_colors(term: Str, keys: Str) -> List<tui.Color> {
+  Env.vars["TERM"] = term
+  Stdin.after(1s, keys)
+  Stdin.after(2s, "q")
+  expect main() == 0
+  legend = last_frame().runs()[21]
+  copy legend.flat_map(run => List.filled(run.text.char_count(), run.style.background))[1..=32]
+}
+
+test "with 16 colors, water at 28 m doesn't look like water at 12 m" {
+  run_as_written()
+  steps = legend_colors("xterm", " d")
+  expect steps[280 / 25] != steps[120 / 25]
 }
