@@ -101,3 +101,15 @@ test "with 16 colors, water at 28 m doesn't look like water at 12 m" {
   steps = legend_colors("xterm", " d")
   expect steps[280 / 25] != steps[120 / 25]
 }
+
+// The other tests read the colors in 24 bits, before they're rounded to those that a terminal has.
+test "on every kind of terminal, each color of a map stands for one unbroken range of numbers" {
+  run_as_written()
+  (term, color_term, least) =
+    each(("xterm", "", 5), ("xterm-256color", "", 16), ("xterm-256color", "truecolor", 32))
+  Env.vars["COLORTERM"] = color_term
+  var steps = legend_colors(term, each(" d", " dv"))
+  steps.dedup()
+  expect steps.size >= least
+  for color in steps { expect steps.count(other => other == color) == 1 }
+}
