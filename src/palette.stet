@@ -58,7 +58,7 @@ pub table Scale | top: Int {
 
 // Shallow water is blue and deep water is brown. What's known is bright and the unknown is dark.
 table color_stops(scale: Scale) -> [Rgb; 6] {
-  :depth       => [rgb(10, 50, 190), rgb(45, 170, 230), rgb(150, 220, 165), rgb(235, 205, 115), rgb(195, 120, 60), rgb(105, 50, 35)]
+  :depth       => [rgb(10, 50, 190), rgb(45, 170, 230), rgb(150, 220, 150), rgb(235, 205, 115), rgb(195, 120, 60), rgb(105, 50, 35)]
   :uncertainty => [rgb(255, 250, 205), rgb(252, 165, 110), rgb(215, 75, 110), rgb(125, 40, 130), rgb(50, 22, 90), rgb(12, 10, 35)]
 }
 
