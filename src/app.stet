@@ -40,6 +40,9 @@ pub type App {
     @valley_number == old @valley_number and @game.land() == (old @game).land()
   }
   claim every method except [drill, dig_well, start_next_valley] { @game == old @game }
+  // The rig stays where the player put it, and the map that they chose stays up.
+  claim every method except [move_rig, start_next_valley] { @rig == old @rig }
+  claim every method except [switch_layer, dig_well, start_next_valley] { @layer == old @layer }
 
 pub fn App.new(valley_number: u32) -> App {
   claim result.is_at_start_of(valley_number)
@@ -105,7 +108,7 @@ pub fn App.drill(edit self) {
       and guess == (old self).estimates().map(all => all.at(@rig))
   }
 
-  claim @rig == old @rig and @game.well == old @game.well
+  claim @game.well == old @game.well
 
   expected = @estimates().map(estimates => estimates.at(@rig))
   reading = @game.drill(@rig) catch reason {
@@ -119,7 +122,6 @@ pub fn App.drill(edit self) {
 // There's only one well, so it takes a second key to dig it.
 pub fn App.propose_well(edit self) {
   claim (@prompt is some(:confirm_well)) == not @is_over()
-  claim @rig == old @rig
 
   if @is_over() { @notice = :refused(:well_is_dug) } else { @prompt = :confirm_well }
 }

@@ -344,3 +344,9 @@ test "a window that's a little too narrow doesn't cut the price of rock to $25" 
   legend = "{frame_after("", size: (each(72, 73), 24)).text().lines()[21]}"
   expect legend.contains("$150") and not legend.contains("$2")
 }
+
+test "the rig and the chosen map stay put through other keys" {
+  keys = each("d", "dd", "vv", "? ", "wn", "n")
+  frame = frame_after("dHv{keys}k")
+  expect frame.text().contains("Plot 16,10") and ui.highlighted_text(frame).contains("Uncertainty")
+}
