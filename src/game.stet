@@ -76,6 +76,10 @@ pub fn Game.refusal(self, plot: Plot) -> Refusal? {
   claim (result is none)
     == (@well is none and @is_undrilled(plot) and price(@ground_at(plot)) <= @money)
 
+  // The status line goes by the reason, so money is blamed only if nothing else is in the way.
+  claim (result is some(:well_is_dug)) == (@well is not none)
+  claim (result is some(:already_drilled)) == (@well is none and not @is_undrilled(plot))
+
   if @well is not none { return :well_is_dug }
   if @boreholes.any(borehole => borehole.plot == plot) { return :already_drilled }
   if @price_at(plot) > @money { return :too_expensive }

@@ -60,6 +60,12 @@ test "a refusal says why, and costs nothing" {
   expect screen_after("KKdldldld").contains("It costs $250 to drill here, and you have $50.")
 }
 
+test "with too little money, a drilled plot still says so, and no plot has a price after the well" {
+  expect screen_after("KKdldldd").contains("already drilled")
+  expect screen_after("KKdldldh").contains("rock, drilled.")
+  expect screen_after("KKdldldwyl").contains("Plot 24,1: rock. True depth")
+}
+
 test "v and Tab switch between the two maps" {
   expect ui.highlighted_text(frame_after("d")).contains("Estimate")
   expect ui.highlighted_text(frame_after("dv")).contains("Uncertainty")
