@@ -141,6 +141,9 @@ fn key_hints(app: App) -> Str {
 }
 
 fn answer_prompt(edit app: App, prompt: Prompt) {
+  // `show` lets this dig, so it mustn't draw.
+  claim never uses ui.View except [ui.intercept_keys, ui.quit]
+
   ui.intercept_keys(event => {
     // Ctrl-C, Ctrl-Z and Ctrl-L have to keep working, and so do the keys that scroll the help.
     :key(key, mods) = event else return false
@@ -159,6 +162,10 @@ fn answer_prompt(edit app: App, prompt: Prompt) {
 }
 
 fn handle_keys(edit app: App) {
+  // `show` lets this drill, so it mustn't draw, or try a borehole on a copy before the real one.
+  claim never uses ui.View except [ui.is_pressed, ui.quit]
+  claim App.drill.calls.size <= 1
+
   handle_movement(edit app)
   if ui.is_pressed(:char('d')) or ui.is_pressed(:char(' ')) { app.drill() }
   if ui.is_pressed(:char('v')) or ui.is_pressed(:tab) { app.switch_layer() }

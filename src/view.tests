@@ -230,16 +230,31 @@ fn play(
   (screens, app)
 }
 
-// Turns the water table upside down, except at the boreholes.
-fn with_other_water(land: Valley, app: App) -> Valley {
-  var water = Grid.of(plot => depth.Depth(depth.deepest - land.water.at(plot)))
+// Water that's at the surface or as deep as can be sets off any hint that's kept for a rare depth.
+type OtherWater = upside_down | shallowest | deepest
+
+// Changes the water everywhere but at the boreholes.
+fn with_other_water(land: Valley, app: App, other: OtherWater) -> Valley {
+  var water = Grid.of(plot => depth.Depth(match other {
+    :upside_down => depth.deepest - land.water.at(plot)
+    :shallowest => 0
+    :deepest => depth.deepest
+  }))
+
   for borehole in app.game.boreholes { water.set(borehole.plot, borehole.depth) }
   Valley { ..land, water }
 }
 
-fn expect_no_peeking(land: Valley, presses: [Press], size: (Int, Int), paint: Paint) {
+fn expect_no_peeking(
+  land: Valley,
+  presses: [Press],
+  size: (Int, Int),
+  paint: Paint,
+  other: OtherWater = :upside_down,
+) {
   (screens, app) = play(App.in_valley(1, land), presses, size, paint)
-  expect play(App.in_valley(1, with_other_water(land, app)), presses, size, paint).0 == screens
+  expect play(App.in_valley(1, with_other_water(land, app, other)), presses, size, paint).0
+    == screens
 }
 
 // Shows both maps and both prompts, before the first borehole and until the money has run out.
@@ -279,6 +294,11 @@ test "no screen peeks on a tour of the game, in a tiny, usual or large window, w
   size = each((12, 6), (80, 24), (200, 60))
   paint = each(Paint.in_color(35), :in_color(100), :in_shades)
   expect_no_peeking(valley.generate(7), tour, size, paint)
+}
+
+test "no screen peeks on the tour, even if the hidden water is as shallow or as deep as can be" {
+  other = each(OtherWater.shallowest, :deepest)
+  expect_no_peeking(valley.generate(7), tour, (80, 24), :in_color(35), other)
 }
 
 test "until the well is dug, no screen depends on water that wasn't drilled" (
