@@ -3,7 +3,8 @@
 ## Open questions about the spec
 - Does the well come out of the drilling budget? The spec says that the village can afford "a handful of test boreholes and one real well". Here the well is already paid for, on any ground, so that nobody can drill their way out of a well. Rock only makes boreholes cost more.
 - What is the estimate before the first sample? Estimates "must come only from the samples taken", so here there is none, and the map shows the bare ground.
-- Should a plot's position say nothing about the water either? The ground and the water are made separately, but rock favors the north and south edges, and the water tends to be deeper near any edge. So over 2,000 valleys the water averages 42.6 m under rock and 38.7 m under soil, and the best site is in soil 66% of the time, though soil is 55% of the ground. I took "says nothing" to mean nothing that the position doesn't already say, since removing this would change every numbered valley.
+- Should a plot's position say nothing about the water either? The ground and the water are made separately, but rock favors the north and south edges, and the water tends to be deeper near any edge. So over 2,000 valleys the water averages 42.6 m under rock and 38.7 m under soil, and the best site is in soil 66% of the time, though soil is 55% of the ground. Here "says nothing" means nothing that the position doesn't already say. The alternative is to drop the `from_middle` term in `generate_ground`, which gives 40.0 m under rock and 39.9 m under soil. That keeps every numbered valley's water, but changes its ground.
+- Should `q` ask first in the middle of a game? It's next to `w`, and here it abandons the game at once.
 
 ## Rules that must always hold
 1. The maps never peek. Until I dig the well, all that I see of the water comes from my own boreholes.
@@ -23,6 +24,7 @@
 - Readings are exact, to the tenth of a meter that's shown. An estimate that follows a steep trend stops at 0 m or 80 m.
 - Running out of money doesn't end the game. The player still chooses where to dig.
 - At the question before the well, any key but `y` or `Y` means no, and so does `y` with Alt or Ctrl. A key that closes that question or the instructions does nothing else, except that `q` quits from the instructions. Ctrl-C, Ctrl-Z and Ctrl-L work as usual, and close neither.
+- Page Up and Page Down scroll the instructions in a short window, and never close them.
 - After the well, the rig still moves, to compare the estimate with the truth. The next valley is the one with the next number.
 - A mark's depth is left off the map if there's no room for all of it, or if it could be taken for another mark's. In a small window, marks can share a cell, and the one under the rig is shown.
 - In a narrow window, the legend leaves out the labels that don't fit whole, and other lines end in an ellipsis.

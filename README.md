@@ -25,25 +25,26 @@ The estimates come from ordinary kriging (src/survey.stet), and the ± is one st
 Each proof covers the calls that return. None says that the program can't panic.
 
 **The rules** (src/game.stet)
-- Drilling and digging never move the water or the rock. Boreholes and the well read the same water that's revealed, and the rules give out the whole water table only once the well is dug. No plot is shallower than the best site.
+- Drilling and digging never move the water or the rock. Boreholes and the well read the same water that's revealed, and the outcome that reveals it is given only once the well is dug. No plot is shallower than the best site.
 - The money left is the budget less the price of each borehole. No plot is drilled twice, and gravel costs more than soil, and rock more than gravel.
-- Until the well is dug, you can drill any new plot that you can pay for, and no other. A refusal changes nothing.
+- Until the well is dug, you can drill any new plot that you can pay for, and no other. A refusal gives the right reason, and changes nothing.
 - You can always dig one well, anywhere, and never a second.
 - The score is as given above. With the same money, a shallower well scores more. With the same well, more money scores more.
 
 **The steps** (src/app.stet). Which key takes which step is only tested.
 - Boreholes and the well go under the rig, and the well is dug only in answer to the question. The true map appears then, and can't be chosen before.
 - The next valley starts only after the well, with all the money and no boreholes. No other step changes the valley, and only drilling and digging change the game.
+- Within a valley, only moving moves the rig, and only switching and digging change which map is shown. Where the rig moves to, and which map comes next, are only tested.
 
 **No peeking** (src/app_secrecy.stet, and `nothing_shown_peeks` in src/view.stet)
 - Take two games with the same ground, and any water. They start alike, and the same steps keep them alike until the well is dug, or a borehole finds different water in each.
-- While they're alike, they have the same numbers behind both maps, and the same marks, tabs, money, status line and key hints. The code that draws never drills or digs, even on a copy.
+- While they're alike, they have the same numbers behind both maps, and the same marks, tabs, money, status line and key hints. The code that draws never drills or digs, even on a copy, and the code that takes keys never draws. That its choice of step doesn't depend on the water is only tested.
 - The proof lists the steps and the parts of the screen by name, so a new one has to be added to it. It stops before `show` and `header`, which put the parts together and are only tested.
 
 **The maps** (src/survey.stet, src/survey_certainty.stet, and `shading_for` in src/view.stet)
 - At every borehole the estimate is the reading, with no uncertainty. That holds because the reading is put there. That the surface around it meets it too is only tested.
 - A new borehole raises the uncertainty at no plot, however the floats round. That it lowers it at the plots nearby is only tested.
-- Each map is given its own numbers and its own scale, and each mark the true depth at its plot. Turning those into colors and labels is only tested.
+- Each map is given its own numbers and its own scale, and each mark the true depth at its plot. Turning those into colors and labels, and that the well and the best site get marks and no borehole then loses its own, are only tested.
 
 **The valley** (src/valley.stet)
 - The ground and the water are each made from the valley's number alone, and neither is changed afterward. That their random numbers are unrelated is only tested.
@@ -53,10 +54,11 @@ Each valley's water is checked for smoothness before play, and is made again if 
 
 ## What's only tested
 - Whole screens don't peek. Games are replayed with different water under every undrilled plot, at many window sizes and with every kind of color, and each screen before the well has to be identical.
-- Each cell of each map has the color that the legend gives to its number, and the status line gives the same numbers and the price that's charged.
+- Each cell of each map has the color that the legend gives to its number, and the status line gives the same numbers and the price that's charged. With 16, 256 or 24-bit colors, each color of a scale stands for one unbroken range.
+- Each number on the map reads as the depth at its own mark, even in a crowd, and no window's edge cuts a number into another.
 - Of all the keys, only `d` and Space drill, only `y` at the question digs, and only `n` after the well starts a valley.
 - Over 1,000 valleys, the ground fits its own water and best site no better than it fits another valley's. NOTES.md has an open question about the edges.
 - The shares of soil, gravel and rock, and how shallow and how deep the water gets.
-- The estimates match the textbook's kriging equations, and the truth is within the ± about two times in three.
+- The estimates match the textbook's kriging equations, and with boreholes at random, the truth is within the ± about two times in three.
 - A simulated player who uses the maps beats one who drills at random in at least three valleys out of four. On average, it does better with six boreholes than with three or with all that it can afford.
 - Drawing and keys, at many window sizes, and a whole game in the built program.
