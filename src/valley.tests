@@ -95,3 +95,27 @@ test "the ground says nothing about the water under it, or where the best site i
     expect (own_depths - other_depths).abs() <= 10 * valleys.size
   }
 }
+
+test "the water is as deep under one kind of ground as another, and every row has its share of rock" {
+  set_time_limit(120s)
+  valleys = List.filled_by(2000, number => generate(u32(number)))
+  averages = Ground.all.map(kind => {
+    var total = 0, count = 0
+    for land in valleys {
+      plots = grid.plots.filter(plot => land.ground.at(plot) == kind)
+      total += plots.sum(plot => land.water.at(plot))
+      count += plots.size
+    }
+
+    F64(total) / F64(count * depth.per_meter)
+  })
+
+  for one in averages {
+    for other in averages { expect one - other <= 1.0 }
+  }
+
+  for row in grid.plots.chunks(grid.columns) {
+    rock = valleys.sum(land => row.count(plot => land.ground.at(plot) is :rock))
+    expect 17 * valleys.size * row.size <= 100 * rock <= 23 * valleys.size * row.size
+  }
+}
