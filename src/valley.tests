@@ -119,3 +119,28 @@ test "the water is as deep under one kind of ground as another, and every row ha
     expect 17 * valleys.size * row.size <= 100 * rock <= 23 * valleys.size * row.size
   }
 }
+
+// The water does favor some plots, so ground that favored any would hint at it, even though the two
+// are made apart.
+test "each kind of ground is as likely at one plot as at any other, and at the best site" {
+  set_time_limit(120s)
+  valleys = List.filled_by(4000, number => generate(u32(number)))
+  for (kind, percent) in [(Ground.soil, 55), (:gravel, 25), (:rock, 20)] {
+    // By chance alone, a count is typically off by about 30.
+    fair = valleys.size * percent / 100
+    for plot in grid.plots {
+      expect (valleys.count(land => land.ground.at(plot) == kind) - fair).abs() <= 120
+    }
+
+    expect (valleys.count(land => land.ground.at(land.best_site()) == kind) - fair).abs() <= 120
+  }
+}
+
+// Ground that was scattered at random would change at three steps in five.
+test "the ground lies in patches" (number: u32) {
+  ground = generate(number).ground
+  for direction in [Direction.east, :south] {
+    changes = grid.plots.count(plot => ground.at(plot.moved(direction, 1)) != ground.at(plot))
+    expect 5 * changes <= 2 * grid.plot_count
+  }
+}
