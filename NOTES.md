@@ -3,7 +3,6 @@
 ## Open questions about the spec
 - Does the well come out of the drilling budget? The spec says that the village can afford "a handful of test boreholes and one real well". Here the well is already paid for, on any ground, so that nobody can drill their way out of a well. Rock only makes boreholes cost more.
 - What is the estimate before the first sample? Estimates "must come only from the samples taken", so here there is none, and the map shows the bare ground.
-- Should a plot's position say nothing about the water either? The ground and the water are made separately, but rock favors the north and south edges, and the water tends to be deeper near any edge. So over 2,000 valleys the water averages 42.6 m under rock and 38.7 m under soil, and the best site is in soil 66% of the time, though soil is 55% of the ground. Here "says nothing" means nothing that the position doesn't already say. The alternative is to drop the `from_middle` term in `generate_ground`, which gives 40.0 m under rock and 39.9 m under soil. That keeps every numbered valley's water, but changes its ground.
 - Should `q` ask first in the middle of a game? It's next to `w`, and here it abandons the game at once.
 
 ## Rules that must always hold
@@ -15,12 +14,12 @@
 6. A shallower well always scores more, and so does more money left.
 7. Careful reasoning usually beats luck.
 8. On every map, a plot's color is the one that the legend gives to its number.
-9. The ground says nothing about the water.
+9. The ground says nothing about the water, even to someone who ignores where a plot lies.
 
 ## Other rules that a player would notice
 - The valley is 40 by 20 plots in any window, so resizing never changes a game. Moving the rig is free.
 - The shallowest water in a valley is 4 to 12 m down, and the deepest 62 to 76 m. It changes by at most 8 m from one plot to the next.
-- Every valley is 55% soil, 25% gravel and 20% rock.
+- Every valley is 55% soil, 25% gravel and 20% rock, in patches. Each kind is as likely at one plot as at any other.
 - Readings are exact, to the tenth of a meter that's shown. An estimate that follows a steep trend stops at 0 m or 80 m.
 - Running out of money doesn't end the game. The player still chooses where to dig.
 - At the question before the well, any key but `y` or `Y` means no, and so does `y` with Alt or Ctrl. A key that closes that question or the instructions does nothing else, except that `q` quits from the instructions. Ctrl-C, Ctrl-Z and Ctrl-L work as usual, and close neither.

@@ -57,8 +57,9 @@ Each valley's water is checked for smoothness before play, and is made again if 
 - Each cell of each map has the color that the legend gives to its number, and the status line gives the same numbers and the price that's charged. With 16, 256 or 24-bit colors, each color of a scale stands for one unbroken range.
 - Each number on the map reads as the depth at its own mark, even in a crowd, and no window's edge cuts a number into another.
 - Of all the keys, only `d` and Space drill, only `y` at the question digs, and only `n` after the well starts a valley.
-- Over 1,000 valleys, the ground fits its own water and best site no better than it fits another valley's. NOTES.md has an open question about the edges.
-- The shares of soil, gravel and rock, and how shallow and how deep the water gets.
+- Over 1,000 valleys, the ground fits its own water and best site no better than it fits another valley's.
+- Over 4,000 valleys, each kind of ground has its usual share of every plot and of the best sites, to within 3 points. Over 2,000, the water's average depths under the three kinds are within 1 m.
+- The shares of soil, gravel and rock, that they lie in patches, and how shallow and how deep the water gets.
 - The estimates match the textbook's kriging equations, and with boreholes at random, the truth is within the ± about two times in three.
 - A simulated player who uses the maps beats one who drills at random in at least three valleys out of four. On average, it does better with six boreholes than with three or with all that it can afford.
 - Drawing and keys, at many window sizes, and a whole game in the built program.

@@ -35,7 +35,7 @@ spec fn depth_at(water: Grid<Depth>, column: Int, row: Int) -> Int? {
 }
 
 // The same number always gives the same valley. The ground and the water have separate streams of
-// random numbers, so the ground gives no hint of the water.
+// random numbers, so neither follows the other.
 pub fn generate(number: u32) -> Valley {
   claim has_no_cliff_or_crease(result.water)
 
@@ -122,17 +122,15 @@ fn Aquifer.height_at(self, plot: Plot) -> F64 {
   @height * (-0.5 * (along * along + aside * aside)).exp()
 }
 
-// Rock lies in patches, and mostly on the valley's north and south sides. Every valley has the same
-// share of each kind of ground, so that a budget goes equally far in all of them.
+// Rock lies in patches. They mustn't favor any part of the valley, since the water tends to be
+// deeper near the edges, and they'd hint at it. Every valley has the same share of each kind of
+// ground, so that a budget goes equally far in all of them.
 fn generate_ground(number: u32) -> Grid<Ground> {
   claim propose_water never called
 
   var rng = random.stream(number, 0)
   patches = generate_waves(edit rng, shortest: 8.0, longest: 22.0)
-  hardness = Grid.of(plot => {
-    from_middle = 2.0 * F64(plot.row) / F64(grid.rows - 1) - 1.0
-    height_of_waves(patches, plot) + 1.3 * from_middle * from_middle
-  })
+  hardness = Grid.of(plot => height_of_waves(patches, plot))
 
   ranked = hardness.values.sorted_by(value => value)
   gravel_from = ranked[grid.plot_count * 55 / 100]
