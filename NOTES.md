@@ -1,8 +1,6 @@
 # Notes
 
 ## Open questions about the spec
-- Does the well come out of the drilling budget? The spec says that the village can afford "a handful of test boreholes and one real well". Here the well is already paid for, on any ground, so that nobody can drill their way out of a well. Rock only makes boreholes cost more.
-- What is the estimate before the first sample? Estimates "must come only from the samples taken", so here there is none, and the map shows the bare ground.
 - Should `q` ask first in the middle of a game? It's next to `w`, and here it abandons the game at once.
 
 ## Rules that must always hold
@@ -21,6 +19,8 @@
 - The shallowest water in a valley is 4 to 12 m down, and the deepest 62 to 76 m. It changes by at most 8 m from one plot to the next.
 - Every valley is 55% soil, 25% gravel and 20% rock, in patches. Each kind is as likely at one plot as at any other.
 - Readings are exact, to the tenth of a meter that's shown. An estimate that follows a steep trend stops at 0 m or 80 m.
+- The well is already paid for, on any ground. Rock only makes boreholes cost more.
+- There's no estimate before the first borehole, and the map shows the bare ground.
 - Running out of money doesn't end the game. The player still chooses where to dig.
 - At the question before the well, any key but `y` or `Y` means no, and so does `y` with Alt or Ctrl. A key that closes that question or the instructions does nothing else, except that `q` quits from the instructions. Ctrl-C, Ctrl-Z and Ctrl-L work as usual, and close neither.
 - Page Up and Page Down scroll the instructions in a short window, and never close them.
