@@ -376,3 +376,10 @@ test "the rig and the chosen map stay put through other keys" {
   frame = frame_after("dHv{keys}k")
   expect frame.text().contains("Plot 16,10") and ui.highlighted_text(frame).contains("Uncertainty")
 }
+
+test "b and x do nothing, over deep water or shallow" {
+  keys = each("", "HH")
+  var app = App.new(7)
+  before = type_keys(edit app, keys).runs()
+  expect type_keys(edit app, each("b", "x")).runs() == before
+}
