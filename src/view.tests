@@ -4,7 +4,7 @@ import extra/tui { Frame }
 import ./depth
 import ./fixtures { sloping_valley }
 import ./grid { Grid }
-import ./player { Press, Presses, Side, type_keys }
+import ./player { Press, Presses, Side, every_key, send_event, type_keys }
 import ./valley { Valley }
 
 fn frame_after(keys: Str, land: Valley = sloping_valley(), size: (Int, Int) = (80, 24)) -> Frame {
@@ -324,6 +324,34 @@ test "nothing depends on the valley's number, but the last line, which gives it"
     play(App.in_valley(8, land), tour, (80, 24), paint).0,
   )
   for at, screen in screens { expect screen[..23] == others[at][..23] }
+}
+
+test "no key on the keyboard says anything about water that wasn't drilled" {
+  set_time_limit(120s)
+  keys = each("", "Hd", "HdL", "HdLw", "HdL?", "Hdldldldldldldldl")
+  land = valley.generate(7)
+  var surveyed = App.in_valley(7, land)
+  _ = type_keys(edit surveyed, keys)
+
+  // The numbers would give it away too: at the center, valley 75 has 6.1 m and valley 49 has 62.4
+  // m.
+  var shallow = App.in_valley(75, with_other_water(land, surveyed, :shallowest))
+  var deep = App.in_valley(49, with_other_water(land, surveyed, :deepest))
+  _ = type_keys(edit shallow, keys)
+  _ = type_keys(edit deep, keys)
+
+  for event in every_key() {
+    var app = copy shallow, other = copy deep
+    (frame, has_quit) = send_event(edit app, event)
+    (other_frame, other_has_quit) = send_event(edit other, event)
+    expect has_quit == other_has_quit
+    expect (app.game.money, app.is_over()) == (other.game.money, other.is_over())
+    if app.game.money < surveyed.game.money or app.is_over() { continue }
+
+    // The last line has the valley's number.
+    expect frame.runs()[..frame.rows - 1] == other_frame.runs()[..frame.rows - 1]
+    expect key_hints(app) == key_hints(other)
+  }
 }
 
 test "any keys work in a window of any size, and the size doesn't change the game" (
