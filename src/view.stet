@@ -1,9 +1,10 @@
-// What the screen shows, and what each key does.
+// What the screen shows.
 import extra/term_ui as ui
-import extra/tui { Key, Style }
-import ./app { App, Prompt }
-import ./grid { Direction, Plot }
+import extra/tui { Style }
+import ./app { App }
+import ./grid { Plot }
 import ./help
+import ./keys
 import ./legend
 import ./map { Shading }
 import ./marks { Mark }
@@ -11,24 +12,26 @@ import ./palette { Paint }
 import ./status
 import ./survey
 
-// How many plots the rig moves while Shift is held.
-const long_move = 5
-
 const muted = Style { dim: true }
 const selected = Style { reverse: true, bold: true }
-
-table movement_keys(direction: Direction) -> (Key, Char, Char) {
-  :north => (:up, 'k', 'K')
-  :south => (:down, 'j', 'J')
-  :west  => (:left, 'h', 'H')
-  :east  => (:right, 'l', 'L')
-}
 
 // This runs again after every key, so the state may change only inside a handler.
 pub fn show(edit app: App, paint: Paint) {
   // Only the keys drill or dig, so nothing that draws can peek by trying that on a copy.
-  claim never uses App.drill except [handle_keys]
-  claim never uses App.dig_well except [answer_prompt]
+  claim never uses App.drill except [keys.press]
+  claim never uses App.dig_well except [keys.press]
+
+  draw(app, paint)
+  ui.intercept_keys(event => {
+    :key(key, mods) = event else return false
+    response = keys.press(edit app, key, mods)
+    if response is :quit { ui.quit() }
+    response is not :passed_on
+  })
+}
+
+fn draw(app: App, paint: Paint) {
+  claim never uses keys.press
 
   shading = shading_for(app)
   header(app)
@@ -49,7 +52,6 @@ pub fn show(edit app: App, paint: Paint) {
   })
 
   if app.prompt is some(:help) { help.show() }
-  if app.prompt is some(prompt) { answer_prompt(edit app, prompt) } else { handle_keys(edit app) }
 }
 
 // Two games that differ only in water that wasn't drilled give the same things to draw. `show` and
@@ -138,49 +140,4 @@ fn key_hints(app: App) -> Str {
   if app.is_over() { return "arrows look  v maps  n next valley  ? help  q quit" }
 
   "arrows move  d drill  v maps  w dig well  ? help  q quit"
-}
-
-fn answer_prompt(edit app: App, prompt: Prompt) {
-  // `show` lets this dig, so it mustn't draw.
-  claim never uses ui.View except [ui.intercept_keys, ui.quit]
-
-  ui.intercept_keys(event => {
-    // Ctrl-C, Ctrl-Z and Ctrl-L have to keep working, and so do the keys that scroll the help.
-    :key(key, mods) = event else return false
-    if mods is :ctrl and key is :char('c' | 'z' | 'l') { return false }
-    if prompt is :help and key is :page_up | :page_down { return false }
-
-    // Esc and then a quick y arrive as Alt-y, which mustn't dig the well.
-    match (prompt, key, mods) {
-      (:confirm_well, :char('y' | 'Y'), :plain) => app.dig_well()
-      (:help, :char('q'), :plain) => ui.quit()
-      else => app.close_prompt()
-    }
-
-    true
-  })
-}
-
-fn handle_keys(edit app: App) {
-  // `show` lets this drill, so it mustn't draw, or try a borehole on a copy before the real one.
-  claim never uses ui.View except [ui.is_pressed, ui.quit]
-  claim App.drill.calls.size <= 1
-
-  handle_movement(edit app)
-  if ui.is_pressed(:char('d')) or ui.is_pressed(:char(' ')) { app.drill() }
-  if ui.is_pressed(:char('v')) or ui.is_pressed(:tab) { app.switch_layer() }
-  if ui.is_pressed(:char('w')) { app.propose_well() }
-  if ui.is_pressed(:char('n')) { app.start_next_valley() }
-  if ui.is_pressed(:char('?')) { app.open_help() }
-  if ui.is_pressed(:char('q')) { ui.quit() }
-}
-
-fn handle_movement(edit app: App) {
-  for direction in Direction.all {
-    (arrow, letter, capital) = movement_keys(direction)
-    if ui.is_pressed(arrow) or ui.is_pressed(:char(letter)) { app.move_rig(direction, 1) }
-    if ui.is_pressed(arrow, mods: :shift) or ui.is_pressed(:char(capital)) {
-      app.move_rig(direction, long_move)
-    }
-  }
 }

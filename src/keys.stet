@@ -1,0 +1,75 @@
+// What each key does.
+import extra/tui { Key, Mods }
+import ./app { App, Prompt }
+import ./grid { Direction }
+
+// How many plots the rig moves while Shift is held.
+const long_move = 5
+
+table movement_keys(direction: Direction) -> (Key, Char, Char) {
+  :north => (:up, 'k', 'K')
+  :south => (:down, 'j', 'J')
+  :west  => (:left, 'h', 'H')
+  :east  => (:right, 'l', 'L')
+}
+
+// A key that's passed on is left to the terminal, or to the instructions' scrolling.
+pub type Response = handled | passed_on | quit
+
+pub fn press(edit app: App, key: Key, mods: Mods) -> Response uses nothing {
+  claim App.drill.calls.size <= 1
+
+  match app.prompt {
+    some(prompt) => answer_prompt(edit app, prompt, key, mods)
+    none => handle_keys(edit app, key, mods)
+  }
+}
+
+fn answer_prompt(edit app: App, prompt: Prompt, key: Key, mods: Mods) -> Response {
+  claim never uses App.drill
+
+  // Ctrl-C, Ctrl-Z and Ctrl-L have to keep working, and so do the keys that scroll the help.
+  if mods is :ctrl and key is :char('c' | 'z' | 'l') { return :passed_on }
+  if prompt is :help and key is :page_up | :page_down { return :passed_on }
+
+  // Esc and then a quick y arrive as Alt-y, which mustn't dig the well.
+  match (prompt, key, mods) {
+    (:confirm_well, :char('y' | 'Y'), :plain) => app.dig_well()
+    (:help, :char('q'), :plain) => return :quit
+    else => app.close_prompt()
+  }
+
+  :handled
+}
+
+fn handle_keys(edit app: App, key: Key, mods: Mods) -> Response {
+  claim never uses App.dig_well
+
+  match (key, mods) {
+    (:char('d' | ' '), :plain) => app.drill()
+    (:char('v') | :tab, :plain) => app.switch_layer()
+    (:char('w'), :plain) => app.propose_well()
+    (:char('n'), :plain) => app.start_next_valley()
+    (:char('?'), :plain) => app.open_help()
+    (:char('q'), :plain) => return :quit
+    else => {
+      (direction, steps) = movement_for(key, mods) else return :passed_on
+      app.move_rig(direction, steps)
+    }
+  }
+
+  :handled
+}
+
+// Returns which way this key moves the rig, and by how many plots.
+fn movement_for(key: Key, mods: Mods) -> (Direction, u8)? {
+  for direction in Direction.all {
+    (arrow, letter, capital) = movement_keys(direction)
+    if mods is :plain and (key == arrow or key == :char(letter)) { return (direction, 1) }
+    if (mods is :shift and key == arrow) or (mods is :plain and key == :char(capital)) {
+      return (direction, long_move)
+    }
+  }
+
+  none
+}
