@@ -4,7 +4,7 @@
 - Should `q` ask first in the middle of a game? It's next to `w`, and here it abandons the game at once.
 
 ## Rules that must always hold
-1. The maps never peek. Until I dig the well, all that I see of the water comes from my own boreholes.
+1. The maps never peek. Until I dig the well, all that I see of the water comes from my own boreholes, and no key tells me anything about water that I haven't drilled.
 2. At every borehole, the estimate is exactly what I measured there, and so is the number beside it.
 3. Each borehole makes the map more certain around it, and less certain nowhere.
 4. The water lies in smooth shapes, and nothing that I do moves it. Boreholes and the well find the same water that's revealed at the end.

@@ -36,10 +36,11 @@ Each proof covers the calls that return. None says that the program can't panic.
 - The next valley starts only after the well, with all the money and no boreholes. No other step changes the valley, and only drilling and digging change the game.
 - Within a valley, only moving moves the rig, and only switching and digging change which map is shown. Where the rig moves to, and which map comes next, are only tested.
 
-**No peeking** (src/app_secrecy.stet, and `nothing_shown_peeks` in src/view.stet)
-- Take two games with the same ground, and any water. They start alike, and the same steps keep them alike until the well is dug, or a borehole finds different water in each.
-- While they're alike, they have the same numbers behind both maps, and the same marks, tabs, money, status line and key hints. The code that draws never drills or digs, even on a copy, and the code that takes keys never draws. That its choice of step doesn't depend on the water is only tested.
-- The proof lists the steps and the parts of the screen by name, so a new one has to be added to it. It stops before `show` and `header`, which put the parts together and are only tested.
+**No peeking** (`no_key_peeks` in src/keys.stet, and `show` and `nothing_shown_peeks` in src/view.stet)
+- Take two games with the same ground, and any water. They start alike, and any key keeps them alike, until it digs the well in both, or pays for a borehole that finds different water in each. It quits both or neither. That covers keys and steps that are added later.
+- The view hands over each key as it was typed, and doesn't itself change the game or quit.
+- While they're alike, they have the same numbers behind both maps, and the same marks, tabs, money, status line and key hints. The code that draws never drills, digs or makes a valley, even on a copy, and the code that takes keys never draws.
+- The proof lists the parts of the screen by name, so a new one has to be added to it. It stops before `draw` and `header`, which put the parts together and are only tested.
 
 **The maps** (src/survey.stet, src/survey_certainty.stet, and `shading_for` in src/view.stet)
 - At every borehole the estimate is the reading, with no uncertainty. That holds because the reading is put there. That the surface around it meets it too is only tested.
@@ -53,7 +54,7 @@ Each proof covers the calls that return. None says that the program can't panic.
 Each valley's water is checked for smoothness before play, and is made again if it's too steep or bends too sharply. It's proved that no valley skips the check, and that in one that passes, no step along a row or a column is more than 8 m, or differs from the next by more than 2.5 m. That the retries come to an end is only tested.
 
 ## What's only tested
-- Whole screens don't peek. Games are replayed with different water under every undrilled plot, at many window sizes and with every kind of color, and each screen before the well has to be identical.
+- Whole screens don't peek. Games are replayed with different water under every undrilled plot, at many window sizes and with every kind of color, and each screen before the well has to be identical. So does the screen after each key of a US keyboard, with any modifiers, at six points in a game.
 - Each cell of each map has the color that the legend gives to its number, and the status line gives the same numbers and the price that's charged. With 16, 256 or 24-bit colors, each color of a scale stands for one unbroken range.
 - Each number on the map reads as the depth at its own mark, even in a crowd, and no window's edge cuts a number into another.
 - Of all the keys, only `d` and Space drill, only `y` at the question digs, and only `n` after the well starts a valley.

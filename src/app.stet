@@ -1,6 +1,4 @@
 // The state of the interface, and what the player can do to it.
-part app_secrecy
-
 import ./depth { Depth }
 import ./game { Game, Refusal }
 import ./grid { Direction, Grid, Plot }

@@ -25,6 +25,31 @@ pub fn press(edit app: App, key: Key, mods: Mods) -> Response uses nothing {
   }
 }
 
+// Two games that look alike still do after the same key, unless it digs the well in both, or makes
+// a borehole in both that finds different water. That covers whatever a key calls, so a new one
+// needs no proof of its own. Nothing runs this. The rest is `nothing_shown_peeks`, in view.stet.
+pub fn no_key_peeks(edit app: App, edit other: App, key: Key, mods: Mods) -> (Response, Response) {
+  proved require app.looks_like(other)
+
+  claim app.looks_like(other)
+    or (app.is_over() and other.is_over())
+    or (has_drilled(old app, app)
+      and has_drilled(old other, other)
+      and app.game.boreholes.last() != other.game.boreholes.last())
+
+  // Whether the game quits would be a hint too.
+  claim result.0 == result.1
+
+  (press(edit app, key, mods), press(edit other, key, mods))
+}
+
+// Says that there's one more borehole, which is under the rig and has been paid for.
+spec fn has_drilled(before: App, after: App) -> Bool {
+  after.game.boreholes.size == before.game.boreholes.size + 1
+    and after.game.boreholes.last()?.plot == before.rig
+    and after.game.money < before.game.money
+}
+
 fn answer_prompt(edit app: App, prompt: Prompt, key: Key, mods: Mods) -> Response {
   claim never uses App.drill
 

@@ -2,6 +2,7 @@
 import extra/term_ui as ui
 import extra/tui { Style }
 import ./app { App }
+import ./game { Game }
 import ./grid { Plot }
 import ./help
 import ./keys
@@ -11,18 +12,32 @@ import ./marks { Mark }
 import ./palette { Paint }
 import ./status
 import ./survey
+import ./valley
 
 const muted = Style { dim: true }
 const selected = Style { reverse: true, bold: true }
 
 // This runs again after every key, so the state may change only inside a handler.
 pub fn show(edit app: App, paint: Paint) {
-  // Only the keys drill or dig, so nothing that draws can peek by trying that on a copy.
-  claim never uses App.drill except [keys.press]
-  claim never uses App.dig_well except [keys.press]
+  // Only the keys drill, dig or make a valley, so nothing else can peek by trying that on a copy.
+  claim never uses Game.drill except [keys.press]
+  claim never uses Game.dig_well except [keys.press]
+  claim never uses valley.generate except [App.start_next_valley]
+
+  // `no_key_peeks` covers only what `keys.press` does, so a key can't be given a meaning here.
+  claim never uses ui.is_pressed except [ui.dialog]
+  claim never uses ui.on_event except [ui.dialog]
+  claim before keys.press(pressed) { pressed == old app and keys.press never called }
+  claim every keys.press(pressed) returned _ { app == pressed }
+  claim if keys.press never called { app == old app }
+  claim before ui.quit { keys.press returned :quit }
 
   draw(app, paint)
   ui.intercept_keys(event => {
+    // Each key is handed over just as it was typed.
+    claim before keys.press(_, sent, sent_mods) { event == :key(sent, sent_mods) }
+    claim (keys.press called) == (event is :key(_, _))
+
     :key(key, mods) = event else return false
     response = keys.press(edit app, key, mods)
     if response is :quit { ui.quit() }
@@ -32,6 +47,7 @@ pub fn show(edit app: App, paint: Paint) {
 
 fn draw(app: App, paint: Paint) {
   claim never uses keys.press
+  claim never uses ui.intercept_keys
 
   shading = shading_for(app)
   header(app)
@@ -54,7 +70,7 @@ fn draw(app: App, paint: Paint) {
   if app.prompt is some(:help) { help.show() }
 }
 
-// Two games that differ only in water that wasn't drilled give the same things to draw. `show` and
+// Two games that differ only in water that wasn't drilled give the same things to draw. `draw` and
 // `header` should take all that they say about the water from these.
 pub proof fn nothing_shown_peeks(app: App, other: App) {
   require app.looks_like(other)
