@@ -411,3 +411,12 @@ test "b and x do nothing, over deep water or shallow" {
   before = type_keys(edit app, keys).runs()
   expect type_keys(edit app, each("b", "x")).runs() == before
 }
+
+test "q doesn't throw a survey away, but asks first" {
+  var app = App.new(7)
+  _ = type_keys(edit app, "d")
+  (frame, has_quit) = send_event(edit app, :key(:char('q'), :plain))
+  expect not has_quit
+  expect frame.text().contains("Quit and abandon this survey?")
+  expect frame.text().contains("q quit  any other key cancels")
+}
