@@ -1,7 +1,9 @@
 // What each key does.
 import extra/tui { Key, Mods }
 import ./app { App, Prompt }
+import ./game
 import ./grid { Direction }
+import ./status
 
 // How many plots the rig moves while Shift is held.
 const long_move = 5
@@ -18,6 +20,17 @@ pub type Response = handled | passed_on | quit
 
 pub fn press(edit app: App, key: Key, mods: Mods) -> Response uses nothing {
   claim App.drill.calls.size <= 1
+
+  // No key loses a survey that has cost money, unless it answers a question that says so.
+  spec is_paid_for = (old app).game.money < game.budget and not (old app).is_over()
+  claim if is_paid_for and result is :quit {
+    status.line(old app) == "Quit and abandon this survey?"
+  }
+
+  claim if is_paid_for {
+    app.valley_number == (old app).valley_number
+      and every borehole in (old app).game.boreholes { app.game.boreholes.has(borehole) }
+  }
 
   match app.prompt {
     some(prompt) => answer_prompt(edit app, prompt, key, mods)

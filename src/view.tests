@@ -420,3 +420,16 @@ test "q doesn't throw a survey away, but asks first" {
   expect frame.text().contains("Quit and abandon this survey?")
   expect frame.text().contains("q quit  any other key cancels")
 }
+
+// This runs the whole view, so it covers the keys that are passed on to the library too.
+test "in the middle of a survey, no single key but Ctrl-C quits" {
+  set_time_limit(120s)
+  var surveyed = App.new(7)
+  _ = type_keys(edit surveyed, each("d", "dw", "d?"))
+  quitting = every_key().filter(event => {
+    var app = copy surveyed
+    send_event(edit app, event).1
+  })
+
+  expect quitting == [tui.Event.key(:char('c'), :ctrl)]
+}
