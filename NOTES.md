@@ -1,7 +1,7 @@
 # Notes
 
 ## Open questions about the spec
-- Should `q` ask first in the middle of a game? It's next to `w`, and here it abandons the game at once.
+None.
 
 ## Rules that must always hold
 1. The maps never peek. Until I dig the well, all that I see of the water comes from my own boreholes, and no key tells me anything about water that I haven't drilled.
@@ -13,6 +13,7 @@
 7. Careful reasoning usually beats luck.
 8. On every map, a plot's color is the one that the legend gives to its number.
 9. The ground says nothing about the water, even to someone who ignores where a plot lies.
+10. Apart from Ctrl-C, no single key throws away a survey that I've spent money on.
 
 ## Other rules that a player would notice
 - The valley is 40 by 20 plots in any window, so resizing never changes a game. Moving the rig is free.
@@ -22,10 +23,12 @@
 - The well is already paid for, on any ground. Rock only makes boreholes cost more.
 - There's no estimate before the first borehole, and the map shows the bare ground.
 - Running out of money doesn't end the game. The player still chooses where to dig.
-- At the question before the well, any key but `y` or `Y` means no, and so does `y` with Alt or Ctrl. A key that closes that question or the instructions does nothing else, except that `q` quits from the instructions. Ctrl-C, Ctrl-Z and Ctrl-L work as usual, and close neither.
+- At the question before the well, any key but `y` or `Y` means no, even `q`, and so does `y` with Alt or Ctrl.
+- With at least one borehole and no well yet, `q` asks "Quit and abandon this survey?". Only a second plain `q` quits, with exit status 0. Any other key cancels, even `y`.
+- A key that closes a question or the instructions does nothing else, except that `q` in the instructions quits or asks, as it does on the map. Ctrl-C, Ctrl-Z and Ctrl-L work as usual, and close none of them.
 - Page Up and Page Down scroll the instructions in a short window, and never close them.
 - After the well, the rig still moves, to compare the estimate with the truth. The next valley is the one with the next number.
 - A mark's depth is left off the map if there's no room for all of it, or if it could be taken for another mark's. In a small window, marks can share a cell, and the one under the rig is shown.
 - In a narrow window, the legend leaves out the labels that don't fit whole, and other lines end in an ellipsis.
 - With no colors, as under NO_COLOR, the maps are drawn in shades.
-- Nothing is saved. Quitting abandons the game without asking.
+- Nothing is saved, so quitting abandons the game.

@@ -16,7 +16,7 @@ pub table Layer | title: Str    | scale: Scale {
 pub type Notice = struck(reading: Depth, expected: Estimate?) | well_dug | refused(Refusal)
 
 // Something that takes the next key.
-pub type Prompt = help | confirm_well
+pub type Prompt = help | confirm_well | confirm_quit
 
 pub type App {
   pub readonly valley_number: u32,
@@ -26,9 +26,10 @@ pub type App {
   pub readonly notice: Notice? = none,
   pub readonly prompt: Prompt? = none,
 }
-  // The truth is shown only once the well is dug, and the question is asked only until then.
+  // The truth is shown only once the well is dug, and the questions are asked only until then.
   claim if @layer is :truth or @notice is some(:well_dug) { @is_over() }
   claim if @prompt is some(:confirm_well) { not @is_over() }
+  claim if @prompt is some(:confirm_quit) { @has_survey_to_lose() }
   // A reading that's reported is from the borehole under the rig.
   claim if @notice is some(:struck(reading, _)) {
     @game.boreholes.last() == Sample { plot: @rig, depth: reading }
@@ -70,6 +71,8 @@ pub spec fn App.looks_like(self, other: App) -> Bool {
 }
 
 pub fn App.is_over(self) -> Bool { @game.well is not none }
+
+pub fn App.has_survey_to_lose(self) -> Bool { not @game.boreholes.is_empty() and not @is_over() }
 
 // This is quick enough to work out for every frame, so there's no cache to go stale.
 pub fn App.estimates(self) -> Grid<Estimate>? { survey.estimate(@game.boreholes) }
@@ -122,6 +125,12 @@ pub fn App.propose_well(edit self) {
   claim (@prompt is some(:confirm_well)) == not @is_over()
 
   if @is_over() { @notice = :refused(:well_is_dug) } else { @prompt = :confirm_well }
+}
+
+pub fn App.propose_quit(edit self) {
+  proved require @has_survey_to_lose()
+
+  @prompt = :confirm_quit
 }
 
 pub fn App.open_help(edit self) { @prompt = :help }

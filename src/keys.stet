@@ -32,6 +32,19 @@ pub fn press(edit app: App, key: Key, mods: Mods) -> Response uses nothing {
       and every borehole in (old app).game.boreholes { app.game.boreholes.has(borehole) }
   }
 
+  // Only a plain q quits, or asks whether to. At that question, another key can only cancel.
+  spec is_q = key is :char('q') and mods is :plain
+  claim if not is_q {
+    result is not :quit and (app.prompt is not some(:confirm_quit) or result is :passed_on)
+  }
+
+  claim if result is :passed_on { app == old app }
+  claim if (old app).prompt is some(:confirm_quit) and result is :handled {
+    app.prompt is none
+      and (app.game, app.rig, app.layer, app.notice)
+        == old (app.game, app.rig, app.layer, app.notice)
+  }
+
   match app.prompt {
     some(prompt) => answer_prompt(edit app, prompt, key, mods)
     none => handle_keys(edit app, key, mods)
@@ -73,7 +86,8 @@ fn answer_prompt(edit app: App, prompt: Prompt, key: Key, mods: Mods) -> Respons
   // Esc and then a quick y arrive as Alt-y, which mustn't dig the well.
   match (prompt, key, mods) {
     (:confirm_well, :char('y' | 'Y'), :plain) => app.dig_well()
-    (:help, :char('q'), :plain) => return :quit
+    (:confirm_quit, :char('q'), :plain) => return :quit
+    (:help, :char('q'), :plain) => return quit_or_ask(edit app)
     else => app.close_prompt()
   }
 
@@ -89,13 +103,20 @@ fn handle_keys(edit app: App, key: Key, mods: Mods) -> Response {
     (:char('w'), :plain) => app.propose_well()
     (:char('n'), :plain) => app.start_next_valley()
     (:char('?'), :plain) => app.open_help()
-    (:char('q'), :plain) => return :quit
+    (:char('q'), :plain) => return quit_or_ask(edit app)
     else => {
       (direction, steps) = movement_for(key, mods) else return :passed_on
       app.move_rig(direction, steps)
     }
   }
 
+  :handled
+}
+
+// q is next to w, so it may have been a slip.
+fn quit_or_ask(edit app: App) -> Response {
+  if not app.has_survey_to_lose() { return :quit }
+  app.propose_quit()
   :handled
 }
 

@@ -35,6 +35,33 @@ test "the instructions come first, and q quits from them" {
   expect main() == 0 and last_screen().contains("Press any key to play")
 }
 
+// Types the keys in valley 7, once the instructions are closed, and then one last key.
+fn exit_code_after(keys: Str, last_key: Str) -> u8 {
+  Env.arguments = ["--valley", "7"]
+  Stdin.after(1s, " {keys}")
+  Stdin.after(2s, last_key)
+  main()
+}
+
+test "in the middle of a survey, it takes a second q to quit, even from the instructions" {
+  run_as_written()
+  (last_key, exit_code) = each(("q", 0), ("\x03", 130))
+  expect exit_code_after(each("dq", "d?q"), last_key) == exit_code and Terminal.mode is :normal
+  expect last_screen().contains("Quit and abandon this survey?")
+  expect not last_screen().contains("Press any key")
+}
+
+test "one q quits before the first borehole, and after the well" {
+  run_as_written()
+  (keys, shown) = each(
+    ("l", "Plot 22,11"),
+    ("dHHdwy", "Your well is 9.1 m deep, and the best site is 8.8 m."),
+    ("dwy?", "Press any key"),
+    ("dwyn", "Valley 8"),
+  )
+  expect exit_code_after(keys, "q") == 0 and last_screen().contains(shown)
+}
+
 test "Ctrl-C isn't a success" {
   run_as_written()
   Stdin.after(1s, "\x03")
@@ -59,7 +86,7 @@ test "the map is drawn in shades only if there are no colors" {
   if is_colorless { Env.vars["NO_COLOR"] = "1" }
   Env.vars["TERM"] = "xterm-256color"
   Stdin.after(1s, " dv")
-  Stdin.after(2s, "q")
+  Stdin.after(2s, "qq")
   expect main() == 0 and last_screen().contains("▒") == is_colorless
 }
 
@@ -67,7 +94,7 @@ test "--valley chooses the valley" {
   run_as_written()
   Env.arguments = ["--valley", "7"]
   Stdin.after(1s, " HHd")
-  Stdin.after(2s, "q")
+  Stdin.after(2s, "qq")
   expect main() == 0 and last_screen().contains("Valley 7")
   expect last_screen().contains("Water at 9.1 m")
 }
@@ -90,7 +117,7 @@ test "a valley's number has to be in range" {
 fn legend_colors(term: Str, keys: Str) -> List<tui.Color> {
   Env.vars["TERM"] = term
   Stdin.after(1s, keys)
-  Stdin.after(2s, "q")
+  Stdin.after(2s, "qq")
   expect main() == 0
   legend = last_frame().runs()[21]
   copy legend.flat_map(run => List.filled(run.text.char_count(), run.style.background))[1..=32]

@@ -6,6 +6,7 @@ import ./survey { Estimate }
 
 pub fn line(app: App) -> Text {
   if app.prompt is some(:confirm_well) { return "Dig the well here? {describe_water(app)}" }
+  if app.prompt is some(:confirm_quit) { return "Quit and abandon this survey?" }
   match app.notice {
     some(:struck(reading, expected)) => describe_strike(app, reading, expected)
     some(:well_dug) => describe_well(app.game.outcome() else panic("the well was just dug"))

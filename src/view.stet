@@ -153,6 +153,7 @@ fn key_hints(app: App) -> Str {
     return "y dig it and end the survey  any other key cancels"
   }
 
+  if app.prompt is some(:confirm_quit) { return "q quit  any other key cancels" }
   if app.is_over() { return "arrows look  v maps  n next valley  ? help  q quit" }
 
   "arrows move  d drill  v maps  w dig well  ? help  q quit"

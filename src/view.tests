@@ -105,7 +105,7 @@ test "the legend has the scale of the map that's shown, and the prices" {
 
 test "w asks before it digs the well, and any key but y is a no" {
   expect screen_after("dlhw").contains("Dig the well here? Estimated depth 31.0 m ± 0.0 m.")
-  expect screen_after("dlw{each("n", "w", "d", "l", "\r")}") == screen_after("dl")
+  expect screen_after("dlw{each("n", "w", "d", "l", "q", "\r")}") == screen_after("dl")
 }
 
 test "y with Alt or Ctrl is a no, and so is a Ctrl key that the terminal doesn't need" {
@@ -115,7 +115,7 @@ test "y with Alt or Ctrl is a no, and so is a Ctrl key that the terminal doesn't
 }
 
 test "Ctrl-C, Ctrl-Z and Ctrl-L are left to the terminal, and don't answer a prompt" {
-  prompt = each("w", "?")
+  prompt = each("w", "?", "dq")
   expect screen_after("{prompt}{each("\x03", "\x1a", "\x0c")}") == screen_after(prompt)
 }
 
@@ -208,7 +208,7 @@ test "the header says when no more boreholes can be paid for" {
 }
 
 test "the keys and the valley's number fit side by side" {
-  expect not screen_after(each("", "w", "wy")).contains("…")
+  expect not screen_after(each("", "w", "wy", "dq")).contains("…")
   var app = App.new(u32.max_value())
   frame = type_keys(edit app, "", paint: :in_shades)
   expect frame.text().contains("q quit") and frame.text().contains("Valley 4294967295")
@@ -257,7 +257,8 @@ fn expect_no_peeking(
     == screens
 }
 
-// Shows both maps and both prompts, before the first borehole and until the money has run out.
+// Shows both maps, the instructions and the well's question, before the first borehole and until
+// the money has run out.
 const tour: List<Press> = [
   :switch_map,
   :switch_map,
@@ -328,7 +329,7 @@ test "nothing depends on the valley's number, but the last line, which gives it"
 
 test "no key on the keyboard says anything about water that wasn't drilled" {
   set_time_limit(120s)
-  keys = each("", "Hd", "HdL", "HdLw", "HdL?", "Hdldldldldldldldl")
+  keys = each("", "Hd", "HdL", "HdLw", "HdL?", "HdLq", "Hdldldldldldldldl")
   land = valley.generate(7)
   var surveyed = App.in_valley(7, land)
   _ = type_keys(edit surveyed, keys)
@@ -432,4 +433,30 @@ test "in the middle of a survey, no single key but Ctrl-C quits" {
   })
 
   expect quitting == [tui.Event.key(:char('c'), :ctrl)]
+}
+
+test "after a slip on q, y or a move only cancels, and the next q asks again" {
+  var app = App.new(7)
+  drilled = type_keys(edit app, "d").text()
+  expect drilled.contains("Water at 33.9 m")
+  before = copy app
+  expect type_keys(edit app, "qy").text() == drilled and app == before
+  expect type_keys(edit app, "ql").text() == drilled and app.rig == grid.center
+  expect type_keys(edit app, "q").text().contains("Quit and abandon this survey?")
+}
+
+test "at the question before quitting, every key but q and the terminal's own only cancels" {
+  set_time_limit(120s)
+  var surveyed = App.new(7)
+  _ = type_keys(edit surveyed, "d")
+  var asked = copy surveyed
+  _ = type_keys(edit asked, "q")
+
+  for event in every_key() {
+    var app = copy asked
+    (_, has_quit) = send_event(edit app, event)
+    is_ending = event is :key(:char('q'), :plain) | :key(:char('c'), :ctrl)
+    is_left_open = is_ending or event is :key(:char('z' | 'l'), :ctrl)
+    expect has_quit == is_ending and app == if is_left_open { asked } else { surveyed }
+  }
 }
