@@ -57,7 +57,7 @@ pub fn App.in_valley(valley_number: u32, take land: Valley) -> App {
 // Every game starts alike, so the start gives no hint of the water.
 pub spec fn App.is_at_start_of(self, number: u32) -> Bool {
   @valley_number == number
-    and @game.is_fresh()
+    and @game.is_fresh(800)
     and @rig == grid.center
     and @layer is :estimate
     and @notice is none

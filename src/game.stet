@@ -5,10 +5,11 @@ import ./survey { Sample }
 import ./valley { Ground, Valley }
 
 pub const budget = 800
+pub const season_budget = 3000
 pub const points_per_meter = 20
 pub const dollars_per_point = 5
 
-pub type Dollars = Int where 0 <= it <= budget
+pub type Dollars = Int where 0 <= it <= season_budget
 
 pub table price(ground: Ground) -> Dollars {
   :soil   => 100
@@ -18,33 +19,39 @@ pub table price(ground: Ground) -> Dollars {
 
 claim 0 < price(:soil) < price(:gravel) < price(:rock)
 
-// The valley is private, so the water can be seen only by drilling, or from the outcome.
+// One surveyor's work in one valley. The valley is private, so the water can be seen only by
+// drilling, or from the outcome.
 pub type Game {
   valley: Valley,
-  pub readonly money: Dollars = budget,
+  pub readonly starting_money: Dollars,
+  pub readonly money: Dollars,
   pub readonly boreholes: List<Sample> = [],
   pub readonly well: Plot? = none,
 }
   // Nothing that the player does moves the water or the rock.
   claim every method { @valley == old @valley }
+  claim every method { @starting_money == old @starting_money }
   // A borehole reads the true depth.
   claim every borehole in @boreholes { borehole.depth == @valley.water.at(borehole.plot) }
   // Each borehole is paid for once, and nothing else costs money.
   claim survey.has_distinct_plots(@boreholes)
-  claim @money == budget - @boreholes.sum(borehole => price(@valley.ground.at(borehole.plot)))
+  claim @money
+    == @starting_money - @boreholes.sum(borehole => price(@valley.ground.at(borehole.plot)))
   // So two purses that differ do so by at least $50, which `better_play_scores_more` needs.
   claim @money % 50 == 0
 
 pub type Refusal = well_is_dug | already_drilled | too_expensive
 
-pub fn Game.new(take valley: Valley) -> Game {
-  claim result.valley == old valley and result.is_fresh()
+pub fn Game.new(take valley: Valley, money: Dollars = budget) -> Game {
+  proved require money % 50 == 0
 
-  Game { valley }
+  claim result.valley == old valley and result.is_fresh(money)
+
+  Game { valley, starting_money: money, money }
 }
 
-pub spec fn Game.is_fresh(self) -> Bool {
-  @money == 800 and @boreholes.is_empty() and @well is none
+pub spec fn Game.is_fresh(self, money: Int) -> Bool {
+  @money == money and @boreholes.is_empty() and @well is none
 }
 
 // This lets other modules' claims name the valley. Their code can't call it.
@@ -56,7 +63,7 @@ pub spec fn Game.looks_like(self, other: Game) -> Bool {
   @well is none
     and other.well is none
     and @valley.ground == other.valley.ground
-    and @money == other.money
+    and (@starting_money, @money) == (other.starting_money, other.money)
     and @boreholes == other.boreholes
 }
 

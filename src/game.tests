@@ -26,6 +26,13 @@ test "the last dollar can be spent, and the well can still be dug in rock" {
   expect game.dig_well(at(0, 0)) succeeds
 }
 
+test "a season's purse buys thirty boreholes in soil, and no more" {
+  var game = Game.new(sloping_valley(), season_budget)
+  for column in 0..30 { _ = game.drill(at(column, 5)) }
+  expect game.money == 0 and game.starting_money == 3000
+  expect game.drill(at(30, 5)) fails :too_expensive
+}
+
 test "the well reveals the water, sets the score and ends the game" {
   var game = Game.new(sloping_valley())
   _ = game.drill(at(3, 2))

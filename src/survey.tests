@@ -2,8 +2,8 @@ import random
 import ./grid { Direction }
 import ./valley
 
-// More than any budget buys.
-type Samples = List<Sample> where 1 <= it.size <= 12
+// As many as a season's purse buys.
+type Samples = List<Sample> where 1 <= it.size <= 30
 
 fn sample_at(column: grid.Column, row: grid.Row, reading: Depth) -> Sample {
   Sample { plot: Plot { column, row }, depth: reading }
@@ -100,8 +100,8 @@ test "the surface meets every reading by itself, so there's no spike at a boreho
 }
 
 test "boreholes that are side by side and disagree wildly don't upset the arithmetic" {
-  width = each(1, 3, 12)
-  samples = List.filled_by(12, i => sample_at(i % width, i / width, i % 2 * depth.deepest))
+  (count, width) = each((12, 1), (12, 3), (12, 12), (30, 2), (30, 5), (30, 6), (30, 30))
+  samples = List.filled_by(count, i => sample_at(i % width, i / width, i % 2 * depth.deepest))
   expect_surface_meets_readings(samples)
   expect_textbook_answer(samples, each(grid.center, Plot { column: 3, row: 1 }))
 }
@@ -126,7 +126,7 @@ test "even in a crowd of boreholes, a new one lowers the variance of each plot b
   corner: Plot,
   drawn: Samples,
 ) {
-  samples = without_repeats(drawn.first_items(8).map(sample => {
+  samples = without_repeats(drawn.map(sample => {
     plot = corner.moved(:east, u8(sample.plot.column % 3)).moved(:south, u8(sample.plot.row % 3))
     Sample { ..sample, plot }
   }))
