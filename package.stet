@@ -8,6 +8,6 @@ limits src/main.stet
   // The view can't get around the app's steps, by starting an app or a game of its own.
   only src/main may use src/app.App.new
   only src/app may use src/app.App.in_valley
-  only src/app may use src/game.Game.new
-  only src/app may use src/game.Game.drill
-  only src/app may use src/game.Game.dig_well
+  only src/app, src/referee may use src/game.Game.new
+  only src/app, src/referee may use src/game.Game.drill
+  only src/app, src/referee may use src/game.Game.dig_well
