@@ -128,11 +128,14 @@ pub fn score(well_depth: Depth, money: Dollars) -> Score {
   // This is the rule as README.md gives it: 20 for each meter above 80 m, and 1 for each $5.
   claim result.total() == 2 * (800 - well_depth) + money / 5
 
-  Score {
-    for_depth: (depth.deepest - well_depth) * points_per_meter / depth.per_meter,
-    for_money: money / dollars_per_point,
-  }
+  Score { for_depth: points_for_depth(well_depth), for_money: points_for_money(money) }
 }
+
+pub fn points_for_depth(well_depth: Depth) -> Size {
+  (depth.deepest - well_depth) * points_per_meter / depth.per_meter
+}
+
+pub fn points_for_money(money: Dollars) -> Size { money / dollars_per_point }
 
 // Every price is a multiple of $50, so that's the least by which two purses can differ.
 pub proof fn better_play_scores_more(shallow: Depth, deep: Depth, less: Dollars, more: Dollars) {
