@@ -3,6 +3,8 @@ import ./depth { Depth }
 import ./game { Game, Refusal }
 import ./grid { Direction, Grid, Plot }
 import ./palette { Scale }
+import ./referee
+import ./scorecard { Scorecard }
 import ./survey { Estimate, Sample }
 import ./valley { Valley }
 
@@ -21,6 +23,8 @@ pub type Prompt = help | confirm_well | confirm_quit
 pub type App {
   pub readonly valley_number: u32,
   pub readonly game: Game,
+  pub readonly card: Scorecard,
+  pub readonly rival: Game? = none,  // its finished survey of this valley
   pub readonly rig: Plot = grid.center,
   pub readonly layer: Layer = :estimate,
   pub readonly notice: Notice? = none,
@@ -30,6 +34,17 @@ pub type App {
   claim if @layer is :truth or @notice is some(:well_dug) { @is_over() }
   claim if @prompt is some(:confirm_well) { not @is_over() }
   claim if @prompt is some(:confirm_quit) { @has_survey_to_lose() }
+  // The rival doesn't set foot in a valley until the player's well is dug, so it has nothing to
+  // leak.
+  claim (@rival is not none) == @is_over()
+  claim if @rival is some(theirs) {
+    theirs.land() == @game.land()
+      and theirs.well is not none
+      and theirs.money == @card.purse(:rival)
+  }
+  // The player spends from the purse on the scorecard, which catches up at each well.
+  claim @card.purse(:player) == if @is_over() { @game.money } else { @game.starting_money }
+  claim if @card.is_finished() { @is_over() }
   // A reading that's reported is from the borehole under the rig.
   claim if @notice is some(:struck(reading, _)) {
     @game.boreholes.last() == Sample { plot: @rig, depth: reading }
@@ -39,6 +54,9 @@ pub type App {
     @valley_number == old @valley_number and @game.land() == (old @game).land()
   }
   claim every method except [drill, dig_well, start_next_valley] { @game == old @game }
+  claim every method except [dig_well, start_next_valley] {
+    @card == old @card and @rival == old @rival
+  }
   // The rig stays where the player put it, and the map that they chose stays up.
   claim every method except [move_rig, start_next_valley] { @rig == old @rig }
   claim every method except [switch_layer, dig_well, start_next_valley] { @layer == old @layer }
@@ -51,13 +69,14 @@ pub fn App.new(valley_number: u32) -> App {
 }
 
 pub fn App.in_valley(valley_number: u32, take land: Valley) -> App {
-  App { valley_number, game: Game.new(land) }
+  App { valley_number, game: Game.new(land), card: Scorecard.new(:single) }
 }
 
 // Every game starts alike, so the start gives no hint of the water.
 pub spec fn App.is_at_start_of(self, number: u32) -> Bool {
   @valley_number == number
     and @game.is_fresh(800)
+    and @card == Scorecard.new(:single)
     and @rig == grid.center
     and @layer is :estimate
     and @notice is none
@@ -67,6 +86,7 @@ pub spec fn App.is_at_start_of(self, number: u32) -> Bool {
 // The valleys' numbers may differ too, since a number is enough to make the water again.
 pub spec fn App.looks_like(self, other: App) -> Bool {
   @game.looks_like(other.game)
+    and @card == other.card
     and (@rig, @layer, @notice, @prompt) == (other.rig, other.layer, other.notice, other.prompt)
 }
 
@@ -147,6 +167,21 @@ pub fn App.dig_well(edit self) {
 
   claim @game.money == old @game.money and @game.boreholes == old @game.boreholes
 
+  // The rival's play comes from the valley, its own purse and the villages left, and nothing else.
+  claim if old @prompt is some(:confirm_well) {
+    @rival
+      == referee.play_rival(@game.land(), (old @card).purse(:rival), (old @card).villages_left())
+  }
+
+  // The village goes on the scorecard, after those that were there.
+  claim if old @prompt is some(:confirm_well) {
+    @card.format == old @card.format
+      and @card.villages.last() is some(village)
+      and @card.villages == old @card.villages + [village]
+      and @rival is some(theirs)
+      and village.is_record_of(@valley_number, @game, theirs)
+  }
+
   if @prompt is not some(:confirm_well) { return }
   @prompt = none
   @game.dig_well(@rig) catch reason {
@@ -154,6 +189,11 @@ pub fn App.dig_well(edit self) {
     return
   }
 
+  outcome = @game.outcome() else panic("the well was just dug")
+  land = Valley { ground: @game.ground(), water: outcome.water }
+  rival = referee.play_rival(land, @card.purse(:rival), @card.villages_left())
+  @card.record(@valley_number, @game, rival)
+  @rival = rival
   @layer = :truth
   @notice = :well_dug
 }

@@ -66,10 +66,7 @@ pub fn Scorecard.record(edit self, valley_number: u32, player: Game, rival: Game
   claim @format == old @format and @player_purse == player.money and @rival_purse == rival.money
   claim @villages.last() is some(village)
     and @villages == old @villages + [village]
-    and village.valley_number == valley_number
-    and village.best_site == player.outcome()?.best.depth
-    and is_entry_for(village.player, player)
-    and is_entry_for(village.rival, rival)
+    and village.is_record_of(valley_number, player, rival)
 
   best_site = (player.outcome() else panic("the well is dug")).best.depth
   @villages.push(Village {
@@ -86,6 +83,13 @@ pub fn Scorecard.record(edit self, valley_number: u32, player: Game, rival: Game
 fn entry_for(played: Game) -> Entry {
   outcome = played.outcome() else panic("the well is dug")
   Entry { well: outcome.well.depth, spent: played.starting_money - played.money }
+}
+
+pub spec fn Village.is_record_of(self, valley_number: u32, player: Game, rival: Game) -> Bool {
+  @valley_number == valley_number
+    and @best_site == player.outcome()?.best.depth
+    and is_entry_for(@player, player)
+    and is_entry_for(@rival, rival)
 }
 
 spec fn is_entry_for(entry: Entry, played: Game) -> Bool {

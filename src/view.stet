@@ -62,16 +62,12 @@ fn draw(app: App, paint: Paint) {
   )
   is_news = app.notice is not none or app.prompt is not none
   ui.label(" {status.line(app)}", style: Style { bold: is_news })
-  ui.row(gap: 2, padding: (1, 0), style: muted, () => {
-    ui.label(key_hints(app), width: :fill)
-    ui.label("Valley {app.valley_number}")
-  })
-
+  footer(app)
   if app.prompt is some(:help) { help.show() }
 }
 
-// Two games that differ only in water that wasn't drilled give the same things to draw. `draw` and
-// `header` should take all that they say about the water from these.
+// Two games that differ only in water that wasn't drilled give the same things to draw. `draw`,
+// `header` and `footer` should take all that they say about the water from these.
 pub proof fn nothing_shown_peeks(app: App, other: App) {
   require app.looks_like(other)
 
@@ -81,6 +77,7 @@ pub proof fn nothing_shown_peeks(app: App, other: App) {
   claim app.layers() == other.layers()
   claim standing(app) == standing(other)
   claim status.line(app) == status.line(other)
+  claim who_leads(app) == who_leads(other)
   claim key_hints(app) == key_hints(other)
 }
 
@@ -148,13 +145,25 @@ fn standing(app: App) -> Text {
   if can_drill { "${app.game.money} left" } else { "${app.game.money} left: time to dig the well" }
 }
 
+fn footer(app: App) {
+  ui.row(gap: 2, padding: (1, 0), () => {
+    if who_leads(app) is some(text) { ui.label(text, style: Style { bold: true }) }
+    ui.label(key_hints(app), style: muted, width: :fill)
+    ui.label("Valley {app.valley_number}", style: muted)
+  })
+}
+
+fn who_leads(app: App) -> Text? {
+  if app.is_over() { app.card.standing() } else { none }
+}
+
 fn key_hints(app: App) -> Str {
   if app.prompt is some(:confirm_well) {
     return "y dig it and end the survey  any other key cancels"
   }
 
   if app.prompt is some(:confirm_quit) { return "q quit  any other key cancels" }
-  if app.is_over() { return "arrows look  v maps  n next valley  ? help  q quit" }
+  if app.is_over() { return "v maps  n next  ? help  q quit" }
 
   "arrows move  d drill  v maps  w dig well  ? help  q quit"
 }
