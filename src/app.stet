@@ -12,6 +12,7 @@ pub table Layer | title: Str    | scale: Scale {
   estimate      | "Estimate"    | :depth
   uncertainty   | "Uncertainty" | :uncertainty
   truth         | "True depth"  | :depth
+  rival         | "Rival"       | :depth
 }
 
 // What came of the last attempt to drill or dig. `expected` is what the map said beforehand.
@@ -30,8 +31,9 @@ pub type App {
   pub readonly notice: Notice? = none,
   pub readonly prompt: Prompt? = none,
 }
-  // The truth is shown only once the well is dug, and the questions are asked only until then.
-  claim if @layer is :truth or @notice is some(:well_dug) { @is_over() }
+  // The truth and the rival's map are shown only once the well is dug, and the questions are asked
+  // only while they matter.
+  claim if @layer is :truth | :rival or @notice is some(:well_dug) { @is_over() }
   claim if @prompt is some(:confirm_well) { not @is_over() }
   claim if @prompt is some(:confirm_quit) { @has_survey_to_lose() }
   // The rival doesn't set foot in a valley until the player's well is dug, so it has nothing to
@@ -97,6 +99,9 @@ pub fn App.has_survey_to_lose(self) -> Bool { not @game.boreholes.is_empty() and
 // This is quick enough to work out for every frame, so there's no cache to go stale.
 pub fn App.estimates(self) -> Grid<Estimate>? { survey.estimate(@game.boreholes) }
 
+// The map from which the rival chose its well. There's none until the player's is dug.
+pub fn App.rival_estimates(self) -> Grid<Estimate>? { survey.estimate((try @rival).boreholes) }
+
 pub fn App.move_rig(edit self, direction: Direction, steps: u8) {
   @rig = @rig.moved(direction, steps)
   @notice = none
@@ -104,17 +109,23 @@ pub fn App.move_rig(edit self, direction: Direction, steps: u8) {
 
 // The maps that can be shown now.
 pub fn App.layers(self) -> List<Layer> {
-  claim every layer: Layer { result.has(layer) == (layer is not :truth or @is_over()) }
+  claim every layer: Layer {
+    result.has(layer) == (layer is :estimate | :uncertainty or @is_over())
+  }
 
-  Layer.all.filter(layer => layer is not :truth or @is_over())
+  Layer.all.filter(layer => layer is :estimate | :uncertainty or @is_over())
 }
 
 pub fn App.switch_layer(edit self) {
   @layer = match @layer {
     :estimate => :uncertainty
     :uncertainty if @is_over() => :truth
-    :uncertainty | :truth => :estimate
+    :truth => :rival
+    :uncertainty | :rival => :estimate
   }
+
+  // News would hide the rival's estimate, which is on the status line.
+  if @layer is :rival { @notice = none }
 }
 
 pub fn App.drill(edit self) {

@@ -69,9 +69,10 @@ fn numbered_valley(best_site: Plot) -> Valley {
 
 // The plots that have a mark, and the symbol that each should have.
 fn sites_of(app: App, best_site: Plot) -> Map<Plot, Char> {
-  var sites = Map.of(app.game.boreholes, borehole => (borehole.plot, '●'))
-  if app.game.well is some(well) {
-    sites[best_site] = '★'
+  surveyor = if app.layer is :rival { app.rival else panic("the well is dug") } else { app.game }
+  var sites = Map.of(surveyor.boreholes, borehole => (borehole.plot, '●'))
+  if surveyor.well is some(well) {
+    if app.layer is not :rival { sites[best_site] = '★' }
     sites[well] = 'W'
   }
 
@@ -135,6 +136,19 @@ test "every site is marked, and each number on the map reads as the depth at its
   }
 }
 
+test "the Rival map marks the rival's sites with their depths, and none of the player's" (
+  best_site: Plot,
+  rig: Plot,
+) {
+  land = numbered_valley(best_site)
+  var app = App.in_valley(1, land)
+  _ = type_keys(edit app, "dKdLwyv")
+  move_to(edit app, rig)
+  frame = type_keys(edit app, "")
+  expect app.layer is :rival
+  expect_true_marks(land, app, frame)
+}
+
 test "marks that are well apart all have their depths, wherever the rig is" (rig: Plot) {
   land = numbered_valley(Plot { column: 39, row: 19 })
   var app = App.in_valley(1, land)
@@ -170,7 +184,7 @@ fn whole_numbers_in(line: Str) -> List<Text> {
 
 test "no window is so narrow that a number outside the map turns into another" {
   var app = App.in_valley(12_345, numbered_valley(best_site: Plot { column: 3, row: 3 }))
-  _ = type_keys(edit app, each("", "d", "dLd", "dLv", "dLw", "dLwy", "dLwyl", "dLwyvv"))
+  _ = type_keys(edit app, each("", "d", "dLd", "dLv", "dLw", "dLwy", "dLwyl", "dLwyv", "dLwyvvv"))
   wide = type_keys(edit app, "", size: (200, 5)).text()
   for width in 1..=80 {
     narrow = type_keys(edit app, "", size: (width, 5)).text()

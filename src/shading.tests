@@ -15,8 +15,8 @@ import ./valley { Valley }
 const step_count = 32
 
 table decimeters_per_step(layer: Layer) -> Int {
-  :estimate or :truth => 25
-  :uncertainty        => 10
+  :estimate or :truth or :rival => 25
+  :uncertainty                  => 10
 }
 
 data Cell { text: Text, style: Style }
@@ -47,6 +47,7 @@ fn surveyed(land: Valley, sites: [Plot], layer: Layer) -> App {
     :estimate => ""
     :uncertainty => "v"
     :truth => "wy"
+    :rival => "wyv"
   }
 
   _ = type_keys(edit app, "{drilling}{switching}", size: (10, 5))
@@ -54,9 +55,10 @@ fn surveyed(land: Valley, sites: [Plot], layer: Layer) -> App {
 }
 
 fn numbers_for(land: Valley, app: App, layer: Layer) -> Grid<Int> {
-  estimates = survey.estimate(app.game.boreholes) else panic("there are boreholes")
+  surveyor = if layer is :rival { app.rival else panic("the well is dug") } else { app.game }
+  estimates = survey.estimate(surveyor.boreholes) else panic("there are boreholes")
   Grid.of(plot => match layer {
-    :estimate => Int(estimates.at(plot).depth)
+    :estimate | :rival => Int(estimates.at(plot).depth)
     :uncertainty => estimates.at(plot).uncertainty
     :truth => land.water.at(plot)
   })
@@ -146,7 +148,13 @@ fn expect_true_colors(land: Valley, sites: [Plot], layer: Layer, size: (Int, Int
   }
 
   // The rig covers three cells, and each borehole, the well and the best site at most five.
-  expect marked <= 3 + 5 * (sites.size + 2)
+  site_count = if layer is :rival and app.rival is some(theirs) {
+    theirs.boreholes.size + 1
+  } else {
+    sites.size + 2
+  }
+
+  expect marked <= 3 + 5 * site_count
 }
 
 // At 40 by 14, each plot is exactly one pixel.
@@ -198,8 +206,9 @@ test "the rig stands on its plot, and the status line gives the numbers that the
   set_time_limit(120s)
   land = valley.generate(number)
   var app = surveyed(land, sites, if is_over { :truth } else { :estimate })
-  [guess, doubt, truth] = Layer.all.map(layer => depth.text(numbers_for(land, app, layer).at(plot)))
-    else panic("there are three maps")
+  [guess, doubt, truth] = [Layer.estimate, :uncertainty, :truth].map(
+    layer => depth.text(numbers_for(land, app, layer).at(plot))
+  ) else panic("there are three maps")
   frame = type_keys(edit app, keys_to(plot))
   lead = if is_over { "True depth {truth}, estimated" } else { "Estimated depth" }
   expect frame.text().lines()[22].contains("{lead} {guess} ± {doubt}.")

@@ -48,6 +48,7 @@ fn describe_refusal(app: App, reason: Refusal) -> Text {
 
 fn describe_plot(app: App) -> Text {
   place = "Plot {app.rig.column + 1},{app.rig.row + 1}: {app.game.ground_at(app.rig).name}"
+  if app.layer is :rival { return "{place}. {describe_rival_estimate(app)}" }
   match app.game.refusal(app.rig) {
     some(:well_is_dug) => "{place}. {describe_water(app)}"
     some(:already_drilled) => "{place}, drilled. {describe_water(app)}"
@@ -67,6 +68,11 @@ fn describe_water(app: App) -> Text {
     (some(actual), none) => "True depth {actual}."
     (some(actual), some(estimated)) => "True depth {actual}, estimated {estimated}."
   }
+}
+
+fn describe_rival_estimate(app: App) -> Text {
+  estimates = app.rival_estimates() else return "The rival took no samples."
+  "The rival estimated {estimate_text(estimates.at(app.rig))}."
 }
 
 fn estimate_text(estimate: Estimate) -> Text {

@@ -58,7 +58,7 @@ fn draw(app: App, paint: Paint) {
 
   ui.canvas(
     height: :fixed(1),
-    (edit frame) => legend.draw(edit frame, app.layer.scale, app.is_over(), paint),
+    (edit frame) => legend.draw(edit frame, app.layer, app.is_over(), paint),
   )
   is_news = app.notice is not none or app.prompt is not none
   ui.label(" {status.line(app)}", style: Style { bold: is_news })
@@ -82,7 +82,12 @@ pub proof fn nothing_shown_peeks(app: App, other: App) {
 }
 
 fn shading_for(app: App) -> Shading? {
-  claim (result is none) == (app.layer is not :truth and app.game.boreholes.is_empty())
+  claim (result is none) == match app.layer {
+    :estimate | :uncertainty => app.game.boreholes.is_empty()
+    :truth => false
+    :rival => app.rival is some(theirs) and theirs.boreholes.is_empty()
+  }
+
   claim if result is some(shading) {
     shading.scale == if app.layer is :uncertainty { :uncertainty } else { :depth }
   }
@@ -101,10 +106,17 @@ fn shading_for(app: App) -> Shading? {
     every plot: Plot { shading.values.at(plot) == app.game.land().water.at(plot) }
   }
 
+  claim if result is some(shading) and app.layer is :rival {
+    app.rival is some(theirs)
+      and survey.estimate(theirs.boreholes) is some(estimates)
+      and every plot: Plot { shading.values.at(plot) == estimates.at(plot).depth }
+  }
+
   values = match app.layer {
     :estimate => (try app.estimates()).map(estimate => Int(estimate.depth))
     :uncertainty => (try app.estimates()).map(estimate => Int(estimate.uncertainty))
     :truth => (try app.game.outcome()).water.map(reading => Int(reading))
+    :rival => (try app.rival_estimates()).map(estimate => Int(estimate.depth))
   }
 
   Shading { scale: app.layer.scale, values }
@@ -116,14 +128,16 @@ fn marks_for(app: App) -> List<Mark> {
     result == app.game.boreholes.map(site => Mark { symbol: marks.borehole, site })
   }
 
-  boreholes = app.game.boreholes.map(site => Mark { symbol: marks.borehole, site })
-  outcome = app.game.outcome() else return boreholes
+  shown = if app.layer is :rival and app.rival is some(theirs) { theirs } else { app.game }
+  boreholes = shown.boreholes.map(site => Mark { symbol: marks.borehole, site })
+  outcome = shown.outcome() else return boreholes
   well = Mark { symbol: marks.well, site: outcome.well }
   best = Mark { symbol: marks.best_site, site: outcome.best }
+  landmarks: List<Mark> = if app.layer is :rival { [well] } else { [well, best] }
 
   // A plot gets one mark, so that its depth isn't written twice.
   var seen = Set<Plot>()
-  ([well, best] + boreholes).filter(mark => seen.add(mark.site.plot))
+  (landmarks + boreholes).filter(mark => seen.add(mark.site.plot))
 }
 
 fn header(app: App) {

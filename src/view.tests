@@ -179,8 +179,8 @@ test "the verdict goes by how much deeper the well is than the best site" {
 test "the true map is shown only once the well is dug, and doesn't depend on the boreholes" {
   expect not screen_after("dvv").contains("True depth")
   expect map_after("dwy")[18] == map_after("wy")[18]
-  expect map_after("dwyv")[18] == map_after("d")[18] and map_after("dwy")[18] != map_after("d")[18]
-  expect map_after("dwyvvv") == map_after("dwy")
+  expect map_after("dwyvv")[18] == map_after("d")[18] and map_after("dwy")[18] != map_after("d")[18]
+  expect map_after("dwyvvvv") == map_after("dwy")
 }
 
 test "after the well, there's no more drilling or digging" {
