@@ -4,7 +4,7 @@ import ./game { Game, Refusal }
 import ./grid { Direction, Grid, Plot }
 import ./palette { Scale }
 import ./referee
-import ./scorecard { Scorecard }
+import ./scorecard { Format, Scorecard }
 import ./survey { Estimate, Sample }
 import ./valley { Valley }
 
@@ -63,22 +63,28 @@ pub type App {
   claim every method except [move_rig, start_next_valley] { @rig == old @rig }
   claim every method except [switch_layer, dig_well, start_next_valley] { @layer == old @layer }
 
-pub fn App.new(valley_number: u32) -> App {
-  claim result.is_at_start_of(valley_number)
+pub fn App.new(valley_number: u32, format: Format = :single) -> App {
+  claim result.is_at_start_of(valley_number, Scorecard.new(format))
   claim result.game.land() == valley.generate(valley_number)
 
-  App.in_valley(valley_number, valley.generate(valley_number))
+  App.in_valley(valley_number, valley.generate(valley_number), Scorecard.new(format))
 }
 
-pub fn App.in_valley(valley_number: u32, take land: Valley) -> App {
-  App { valley_number, game: Game.new(land), card: Scorecard.new(:single) }
+pub fn App.in_valley(
+  valley_number: u32,
+  take land: Valley,
+  take card: Scorecard = Scorecard.new(:single),
+) -> App {
+  proved require not card.is_finished()
+
+  App { valley_number, game: Game.new(land, card.purse(:player)), card }
 }
 
-// Every game starts alike, so the start gives no hint of the water.
-pub spec fn App.is_at_start_of(self, number: u32) -> Bool {
+// Every village starts alike, so the start gives no hint of the water.
+pub spec fn App.is_at_start_of(self, number: u32, card: Scorecard) -> Bool {
   @valley_number == number
-    and @game.is_fresh(800)
-    and @card == Scorecard.new(:single)
+    and @game.is_fresh(card.purse(:player))
+    and @card == card
     and @rig == grid.center
     and @layer is :estimate
     and @notice is none
@@ -92,6 +98,7 @@ pub spec fn App.looks_like(self, other: App) -> Bool {
     and (@rig, @layer, @notice, @prompt) == (other.rig, other.layer, other.notice, other.prompt)
 }
 
+// Says that this valley's well is dug. A season may still have villages to come.
 pub fn App.is_over(self) -> Bool { @game.well is not none }
 
 pub fn App.has_survey_to_lose(self) -> Bool { not @game.boreholes.is_empty() and not @is_over() }
@@ -209,13 +216,24 @@ pub fn App.dig_well(edit self) {
   @notice = :well_dug
 }
 
-// Does nothing in the middle of a game.
+// Goes on to the season's next village, or else to a single valley. Does nothing before the well.
 pub fn App.start_next_valley(edit self) {
-  claim if (old self).is_over() {
-    self == App.new(old @valley_number +% 1)
+  spec next = old @valley_number +% 1
+  claim if (old @card).is_finished() {
+    self == App.new(next)
+  } else if (old self).is_over() {
+    @is_at_start_of(next, old @card) and @game.land() == valley.generate(next)
   } else {
     self == old self
   }
 
-  if @is_over() { self = App.new(@valley_number +% 1) }
+  if not @is_over() { return }
+  number = @valley_number +% 1
+  card = if @card.is_finished() { Scorecard.new(:single) } else { @card }
+  self = App.in_valley(number, valley.generate(number), card)
+}
+
+// Counts from 1.
+pub fn App.village_number(self) -> Int {
+  @card.villages.size + if @is_over() { 0 } else { 1 }
 }

@@ -13,9 +13,10 @@ import ./view
 // Drill a few test boreholes, and then choose where to dig the village's well.
 data Options {
   valley: u32?,  // play valley N, and not a random one
-}
+  season: u32?,  // play a season of five villages, starting at valley N
+} where valley is none or season is none, "--valley and --season can't be given together"
 
-Options is cli.Cli { valley as "--valley N" }
+Options is cli.Cli { valley as "--valley N", season as "--season N" }
 
 // A random valley has a number that's short enough to pass on to a friend.
 const random_valley_count = 100_000
@@ -39,7 +40,11 @@ fn run_on_screen(edit app: App) -> ui.Ending {
 
 fn main() -> u8 {
   options = cli.read<Options>("well") catch e { return cli.report(e) }
-  var app = App.new(options.valley else u32(Random.below(random_valley_count)))
+  var app = match options.season {
+    some(first) => App.new(first, :season)
+    none => App.new(options.valley else u32(Random.below(random_valley_count)))
+  }
+
   app.open_help()
   ending = run_on_screen(edit app) catch e {
     return io.report(1, "well: can't use the terminal: {e}")

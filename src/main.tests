@@ -99,6 +99,22 @@ test "--valley chooses the valley" {
   expect last_screen().contains("Water at 9.1 m")
 }
 
+test "--season starts a season" {
+  run_as_written()
+  Env.arguments = ["--season", "7"]
+  Stdin.after(1s, " ")
+  Stdin.after(2s, "q")
+  expect main() == 0 and last_screen().contains("Valley 7")
+  expect last_screen().contains("Village 1 of 5  $3000 left")
+}
+
+test "--season and --valley can't be given together" {
+  run_as_written()
+  Env.arguments = ["--season", "7", "--valley", "7"]
+  expect main() == 2 and Stdout.out.is_empty()
+  expect Log.lines.any(line => line.contains("--valley and --season can't be given together"))
+}
+
 test "without --valley, it's one of 100,000, at random" {
   run_as_written()
   Random.below.answer_next(4321)
@@ -109,7 +125,7 @@ test "without --valley, it's one of 100,000, at random" {
 
 test "a valley's number has to be in range" {
   run_as_written()
-  Env.arguments = ["--valley", each("-1", "4294967296", "wet")]
+  Env.arguments = [each("--valley", "--season"), each("-1", "4294967296", "wet")]
   expect main() == 2
 }
 

@@ -3,8 +3,10 @@ import extra/term_ui as ui
 import ./app { App }
 import ./depth
 import ./game
-import ./valley
+import ./grid
+import ./scorecard { Entry }
 import ./player { type_keys }
+import ./valley
 
 fn screen_after(edit app: App, keys: Str) -> Text { type_keys(edit app, keys).text() }
 
@@ -58,4 +60,84 @@ test "each of the rival's readings is the true depth and its estimate there, and
   spent = boreholes.sum(borehole => game.price(land.ground.at(borehole.plot)))
   expect app.card.villages[0].rival.spent == spent and 0 < spent <= 800
   expect app.card.purse(:rival) == 800 - spent
+}
+
+// Types the keys in a window that's quick to draw.
+fn season_after(first: u32, keys: Str) -> App {
+  var app = App.new(first, :season)
+  _ = type_keys(edit app, keys, size: (1, 1))
+  app
+}
+
+// Drills twice in valley 7, and then digs at the center of each of the other four.
+const whole_season = "dHHdwynwynwynwynwy"
+
+test "a season's purse pays for the boreholes, and carries on to the next village" {
+  var app = App.new(7, :season)
+  expect screen_after(edit app, "").contains("Village 1 of 5  $3000 left")
+  for (keys, found, left) in [("d", "33.9 m", "$2750"), ("HHd", "9.1 m", "$2650")] {
+    screen = screen_after(edit app, keys)
+    expect screen.contains("Water at {found}") and screen.contains("{left} left")
+  }
+
+  dug = screen_after(edit app, "wy")
+  expect dug.contains("Village 1 of 5  $2650  Score 1418") and dug.contains("You lead by 8 ")
+
+  next = screen_after(edit app, "n")
+  expect next.contains("Village 2 of 5  $2650 left") and next.contains("Valley 8")
+  expect next.contains("Plot 21,11") and app.game.boreholes.is_empty()
+  expect not next.contains("●") and not next.contains("lead") and not next.contains("Rival")
+}
+
+test "a season scores each well for its depth, and the money once" {
+  var app = season_after(7, whole_season)
+  expect app.card.villages.map(
+    village => (village.valley_number, village.best_site, village.player)
+  )
+    == [
+      (7, 88, Entry { well: 91, spent: 350 }),
+      (8, 70, Entry { well: 524, spent: 0 }),
+      (9, 101, Entry { well: 248, spent: 0 }),
+      (10, 67, Entry { well: 481, spent: 0 }),
+      (11, 89, Entry { well: 296, spent: 0 }),
+    ]
+
+  screen = screen_after(edit app, "")
+  expect screen.contains("Village 5 of 5  $2650  Score 5250") and screen.contains("Rival won")
+}
+
+test "n does nothing before a village's well, and gives a single valley after the fifth" {
+  expect season_after(7, "dn") == season_after(7, "d")
+  expect season_after(7, "wynn") == season_after(7, "wyn")
+
+  var app = season_after(7, whole_season)
+  screen = screen_after(edit app, "n")
+  expect app == App.new(12) and screen.contains("$800 left") and not screen.contains("Village")
+}
+
+test "a season's valleys go on from the last number to 0" {
+  var app = season_after(4_294_967_294, "wynwyn")
+  screen = screen_after(edit app, "")
+  expect screen.contains("Village 3 of 5") and screen.ends_with("Valley 0")
+  expect app.game.ground() == valley.generate(0).ground
+}
+
+test "the whole purse can go on one village, and the rival plays just as it would have" {
+  set_time_limit(120s)
+  var app = season_after(7, "HHHH{"dl".repeat(20)}")
+  expect app.game.money == 200 and app.rig == grid.center
+  expect screen_after(edit app, "d").contains("It costs $250 to drill here, and you have $200.")
+  expect screen_after(edit app, "LLLLhdld")
+    .contains("Village 1 of 5  $0 left: time to dig the well")
+
+  estimates = app.estimates() else panic("there are boreholes")
+  expect app.game.boreholes.size == 22
+  expect app.game.boreholes.all(borehole => estimates.at(borehole.plot).depth == borehole.depth)
+
+  expect screen_after(edit app, "wynd").contains("to drill here, and you have $0.")
+  _ = type_keys(edit app, "wynwynwynwy", size: (1, 1))
+  thrifty = season_after(7, whole_season)
+  expect app.card.is_finished() and app.rival == thrifty.rival
+  expect app.card.villages.map(village => village.rival)
+    == thrifty.card.villages.map(village => village.rival)
 }

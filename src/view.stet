@@ -151,10 +151,20 @@ fn header(app: App) {
 }
 
 fn standing(app: App) -> Text {
+  if app.card.format is :season {
+    village = "Village {app.village_number()} of {app.card.format.villages}"
+    if not app.is_over() { return "{village}  {money_left(app)}" }
+    return "{village}  ${app.game.money}  Score {app.card.score(:player).total()}"
+  }
+
   if app.game.outcome()?.score is some(score) {
     return "Score {score.total()}: {score.for_depth} depth + {score.for_money} money"
   }
 
+  money_left(app)
+}
+
+fn money_left(app: App) -> Text {
   can_drill = grid.plots.any(plot => app.game.refusal(plot) is none)
   if can_drill { "${app.game.money} left" } else { "${app.game.money} left: time to dig the well" }
 }
