@@ -35,7 +35,7 @@ pub type App {
   // only while they matter.
   claim if @layer is :truth | :rival or @notice is some(:well_dug) { @is_over() }
   claim if @prompt is some(:confirm_well) { not @is_over() }
-  claim if @prompt is some(:confirm_quit) { @has_survey_to_lose() }
+  claim if @prompt is some(:confirm_quit) { @has_progress_to_lose() }
   // The rival doesn't set foot in a valley until the player's well is dug, so it has nothing to
   // leak.
   claim (@rival is not none) == @is_over()
@@ -101,7 +101,10 @@ pub spec fn App.looks_like(self, other: App) -> Bool {
 // Says that this valley's well is dug. A season may still have villages to come.
 pub fn App.is_over(self) -> Bool { @game.well is not none }
 
-pub fn App.has_survey_to_lose(self) -> Bool { not @game.boreholes.is_empty() and not @is_over() }
+// Holds from a game's first borehole or well until its last well.
+pub fn App.has_progress_to_lose(self) -> Bool {
+  not @card.is_finished() and not (@game.boreholes.is_empty() and @card.villages.is_empty())
+}
 
 // This is quick enough to work out for every frame, so there's no cache to go stale.
 pub fn App.estimates(self) -> Grid<Estimate>? { survey.estimate(@game.boreholes) }
@@ -166,7 +169,7 @@ pub fn App.propose_well(edit self) {
 }
 
 pub fn App.propose_quit(edit self) {
-  proved require @has_survey_to_lose()
+  proved require @has_progress_to_lose()
 
   @prompt = :confirm_quit
 }

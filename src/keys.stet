@@ -1,7 +1,6 @@
 // What each key does.
 import extra/tui { Key, Mods }
 import ./app { App, Prompt }
-import ./game
 import ./grid { Direction }
 import ./status
 
@@ -22,14 +21,29 @@ pub fn press(edit app: App, key: Key, mods: Mods) -> Response uses nothing {
   claim App.drill.calls.size <= 1
 
   // No key loses a survey that has cost money, unless it answers a question that says so.
-  spec is_paid_for = (old app).game.money < game.budget and not (old app).is_over()
-  claim if is_paid_for and result is :quit {
+  spec is_season = (old app).card.format is :season
+  spec is_paid_for =
+    (old app).game.money < (old app).game.starting_money and not (old app).is_over()
+  claim if is_paid_for and not is_season and result is :quit {
     status.line(old app) == "Quit and abandon this survey?"
   }
 
   claim if is_paid_for {
     app.valley_number == (old app).valley_number
       and every borehole in (old app).game.boreholes { app.game.boreholes.has(borehole) }
+  }
+
+  // Nor does one lose a season, from its first borehole or well until its fifth well.
+  spec finished = (old app).card.villages
+  spec is_mid_season = is_season and finished.size < 5 and (is_paid_for or finished.size > 0)
+  claim if is_mid_season and result is :quit {
+    status.line(old app) == "Quit and abandon this season?"
+  }
+
+  claim if is_mid_season {
+    app.card.format is :season
+      and app.card.villages.size >= finished.size
+      and app.card.villages[..finished.size] == finished
   }
 
   // Only a plain q quits, or asks whether to. At that question, another key can only cancel.
@@ -115,7 +129,7 @@ fn handle_keys(edit app: App, key: Key, mods: Mods) -> Response {
 
 // q is next to w, so it may have been a slip.
 fn quit_or_ask(edit app: App) -> Response {
-  if not app.has_survey_to_lose() { return :quit }
+  if not app.has_progress_to_lose() { return :quit }
   app.propose_quit()
   :handled
 }

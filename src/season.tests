@@ -1,11 +1,12 @@
 // Whole games against the rival, played by their keys at 80 by 24.
 import extra/term_ui as ui
+import extra/tui
 import ./app { App }
 import ./depth
 import ./game
 import ./grid
 import ./scorecard { Entry }
-import ./player { type_keys }
+import ./player { every_key, send_event, type_keys }
 import ./valley
 
 fn screen_after(edit app: App, keys: Str) -> Text { type_keys(edit app, keys).text() }
@@ -140,4 +141,29 @@ test "the whole purse can go on one village, and the rival plays just as it woul
   expect app.card.is_finished() and app.rival == thrifty.rival
   expect app.card.villages.map(village => village.rival)
     == thrifty.card.villages.map(village => village.rival)
+}
+
+const q = tui.Event.key(:char('q'), :plain)
+
+test "q quits at once before a season's first borehole or well, and after its fifth well" {
+  var app = season_after(7, each("", "l", whole_season))
+  expect send_event(edit app, q).1
+}
+
+test "in between, q asks about the season, y cancels, and a second q quits" {
+  before = season_after(7, each("d", "wy", "wyn", "wynd", "wynwynwynwyn"))
+  var app = copy before
+  expect screen_after(edit app, "q").contains("Quit and abandon this season?")
+  expect not screen_after(edit app, "y").contains("Quit") and app == before
+  expect not send_event(edit app, q).1 and send_event(edit app, q).1
+}
+
+test "between villages, no single key but Ctrl-C quits, and none loses the season" {
+  set_time_limit(120s)
+  before = season_after(7, each("wy", "wyn"))
+  for event in every_key() {
+    var app = copy before
+    expect send_event(edit app, event).1 == (event is :key(:char('c'), :ctrl))
+    expect app.card == before.card
+  }
 }

@@ -6,7 +6,13 @@ import ./survey { Estimate }
 
 pub fn line(app: App) -> Text {
   if app.prompt is some(:confirm_well) { return "Dig the well here? {describe_water(app)}" }
-  if app.prompt is some(:confirm_quit) { return "Quit and abandon this survey?" }
+  if app.prompt is some(:confirm_quit) {
+    return match app.card.format {
+      :single => "Quit and abandon this survey?"
+      :season => "Quit and abandon this season?"
+    }
+  }
+
   match app.notice {
     some(:struck(reading, expected)) => describe_strike(app, reading, expected)
     some(:well_dug) => describe_well(app.game.outcome() else panic("the well was just dug"))
