@@ -9,5 +9,6 @@ limits src/main.stet
   only src/main may use src/app.App.new
   only src/app may use src/app.App.in_valley
   only src/app, src/referee may use src/game.Game.new
+  only src/app may use src/game.Game.with_money
   only src/app, src/referee may use src/game.Game.drill
   only src/app, src/referee may use src/game.Game.dig_well

@@ -15,8 +15,13 @@ pub table Layer | title: Str    | scale: Scale {
   rival         | "Rival"       | :depth
 }
 
-// What came of the last attempt to drill or dig. `expected` is what the map said beforehand.
-pub type Notice = struck(reading: Depth, expected: Estimate?) | well_dug | refused(Refusal)
+// What came of the last attempt to drill, dig or start a season. `expected` is what the map said
+// beforehand.
+pub type Notice =
+  | struck(reading: Depth, expected: Estimate?)
+  | well_dug
+  | refused(Refusal)
+  | season_refused
 
 // Something that takes the next key.
 pub type Prompt = help | confirm_well | confirm_quit
@@ -52,16 +57,20 @@ pub type App {
     @game.boreholes.last() == Sample { plot: @rig, depth: reading }
   }
   // Each kind of change to the game has one step that may make it, whatever steps are added later.
-  claim every method except [start_next_valley] {
+  claim every method except [start_next_valley, start_season] {
     @valley_number == old @valley_number and @game.land() == (old @game).land()
   }
-  claim every method except [drill, dig_well, start_next_valley] { @game == old @game }
-  claim every method except [dig_well, start_next_valley] {
+  claim every method except [drill, dig_well, start_next_valley, start_season] {
+    @game == old @game
+  }
+  claim every method except [dig_well, start_next_valley, start_season] {
     @card == old @card and @rival == old @rival
   }
   // The rig stays where the player put it, and the map that they chose stays up.
-  claim every method except [move_rig, start_next_valley] { @rig == old @rig }
-  claim every method except [switch_layer, dig_well, start_next_valley] { @layer == old @layer }
+  claim every method except [move_rig, start_next_valley, start_season] { @rig == old @rig }
+  claim every method except [switch_layer, dig_well, start_next_valley, start_season] {
+    @layer == old @layer
+  }
 
 pub fn App.new(valley_number: u32, format: Format = :single) -> App {
   claim result.is_at_start_of(valley_number, Scorecard.new(format))
@@ -234,6 +243,30 @@ pub fn App.start_next_valley(edit self) {
   number = @valley_number +% 1
   card = if @card.is_finished() { Scorecard.new(:single) } else { @card }
   self = App.in_valley(number, valley.generate(number), card)
+}
+
+pub fn App.can_start_season(self) -> Bool {
+  @card.is_finished() or (@card.format is :single and not @has_progress_to_lose())
+}
+
+pub fn App.start_season(edit self) {
+  claim if (old @card).is_finished() {
+    self == App.new(old @valley_number +% 1, :season)
+  } else if old @card.format is :single and (old @game.boreholes).is_empty() {
+    @is_at_start_of(old @valley_number, Scorecard.new(:season))
+      and @game.land() == (old @game).land()
+  } else {
+    self == App { ..old self, notice: :season_refused }
+  }
+
+  if not @can_start_season() {
+    @notice = :season_refused
+  } else if @card.is_finished() {
+    self = App.new(@valley_number +% 1, :season)
+  } else {
+    card = Scorecard.new(:season)
+    self = App { valley_number: @valley_number, game: @game.with_money(card.purse(:player)), card }
+  }
 }
 
 // Counts from 1.

@@ -50,6 +50,13 @@ pub fn Game.new(take valley: Valley, money: Dollars = budget) -> Game {
   Game { valley, starting_money: money, money }
 }
 
+// The same valley with another purse. It's only for a game that hasn't begun.
+pub fn Game.with_money(take self, money: Dollars) -> Game {
+  proved require @is_fresh(@starting_money) and money % 50 == 0
+
+  Game.new(@valley, money)
+}
+
 pub spec fn Game.is_fresh(self, money: Int) -> Bool {
   @money == money and @boreholes.is_empty() and @well is none
 }

@@ -102,6 +102,10 @@ fn answer_prompt(edit app: App, prompt: Prompt, key: Key, mods: Mods) -> Respons
     (:confirm_well, :char('y' | 'Y'), :plain) => app.dig_well()
     (:confirm_quit, :char('q'), :plain) => return :quit
     (:help, :char('q'), :plain) => return quit_or_ask(edit app)
+    (:help, :char('s'), :plain) => {
+      app.close_prompt()
+      app.start_season()
+    }
     else => app.close_prompt()
   }
 
@@ -116,6 +120,7 @@ fn handle_keys(edit app: App, key: Key, mods: Mods) -> Response {
     (:char('v') | :tab, :plain) => app.switch_layer()
     (:char('w'), :plain) => app.propose_well()
     (:char('n'), :plain) => app.start_next_valley()
+    (:char('s'), :plain) => app.start_season()
     (:char('?'), :plain) => app.open_help()
     (:char('q'), :plain) => return quit_or_ask(edit app)
     else => {

@@ -20,6 +20,7 @@ pub table Press  | keys: Str {
   propose_well   | "w"
   dig_well       | "wy"
   next_valley    | "n"
+  season         | "s"
   help           | "?"
 }
 

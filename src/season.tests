@@ -5,7 +5,7 @@ import ./app { App }
 import ./depth
 import ./game
 import ./grid
-import ./scorecard { Entry }
+import ./scorecard { Entry, Format }
 import ./player { every_key, send_event, type_keys }
 import ./valley
 
@@ -166,4 +166,37 @@ test "between villages, no single key but Ctrl-C quits, and none loses the seaso
     expect send_event(edit app, event).1 == (event is :key(:char('c'), :ctrl))
     expect app.card == before.card
   }
+}
+
+test "s starts a season in a single valley with no borehole or well, even from the instructions" {
+  var app = App.new(7), season = App.new(7, :season)
+  expect type_keys(edit app, each("s", "?s", "lvs")).runs() == type_keys(edit season, "").runs()
+  expect app == season
+}
+
+test "s starts a season at the next valley, after a single valley's well or a season's fifth" {
+  (format, keys, next) = each((Format.single, "dwy", 8), (Format.season, whole_season, 12))
+  var app = App.new(7, format)
+  _ = type_keys(edit app, "{keys}{each("s", "?s")}", size: (1, 1))
+  expect app == App.new(u32(next), :season)
+}
+
+test "s is refused after a borehole, and the status line says why" {
+  var app = App.new(7)
+  screen = screen_after(edit app, each("ds", "d?s"))
+  expect screen.contains("You've drilled here, so dig the well before you start a season.")
+  expect screen.contains("$550 left") and app.game.boreholes.size == 1 and app.prompt is none
+}
+
+test "s is refused all through a season" {
+  before = season_after(7, each("", "d", "wy", "wyv", "wyn"))
+  var app = copy before
+  expect screen_after(edit app, each("s", "?s")).contains("You're already in a season.")
+  expect (app.valley_number, app.game, app.card) == (before.valley_number, before.game, before.card)
+}
+
+test "at the well's question, s is only a no" {
+  var app = App.new(7)
+  _ = type_keys(edit app, "ws")
+  expect app == App.new(7)
 }

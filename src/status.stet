@@ -17,6 +17,10 @@ pub fn line(app: App) -> Text {
     some(:struck(reading, expected)) => describe_strike(app, reading, expected)
     some(:well_dug) => describe_well(app.game.outcome() else panic("the well was just dug"))
     some(:refused(reason)) => describe_refusal(app, reason)
+    some(:season_refused) => match app.card.format {
+      :single => "You've drilled here, so dig the well before you start a season."
+      :season => "You're already in a season."
+    }
     none => describe_plot(app)
   }
 }

@@ -22,7 +22,7 @@ pub fn show(edit app: App, paint: Paint) {
   // Only the keys drill, dig or make a valley, so nothing else can peek by trying that on a copy.
   claim never uses Game.drill except [keys.press]
   claim never uses Game.dig_well except [keys.press]
-  claim never uses valley.generate except [App.start_next_valley]
+  claim never uses valley.generate except [App.start_next_valley, App.start_season]
 
   // `no_key_peeks` covers only what `keys.press` does, so a key can't be given a meaning here.
   claim never uses ui.is_pressed except [ui.dialog]
@@ -187,7 +187,11 @@ fn key_hints(app: App) -> Str {
   }
 
   if app.prompt is some(:confirm_quit) { return "q quit  any other key cancels" }
+  if app.card.is_finished() { return "v maps  n next  s season  ? help  q quit" }
   if app.is_over() { return "v maps  n next  ? help  q quit" }
+  if app.can_start_season() {
+    return "arrows move  d drill  w dig well  s season  ? help  q quit"
+  }
 
   "arrows move  d drill  v maps  w dig well  ? help  q quit"
 }

@@ -122,7 +122,7 @@ test "Ctrl-C, Ctrl-Z and Ctrl-L are left to the terminal, and don't answer a pro
 // The game's own keys, the same with Ctrl or Alt, and anything else that a terminal can send.
 type Input = press(Press) | press_with(Press, tui.Mods) | other(tui.Event)
 
-test "whatever is typed, only y at the question digs, and only n after the well starts a valley" (
+test "whatever is typed, only y at the question digs, and only n or s after a well starts a valley" (
   inputs: List<Input>,
 ) {
   var app = App.in_valley(1, sloping_valley()), session = ui.Session.new((40, 8))
@@ -134,7 +134,9 @@ test "whatever is typed, only y at the question digs, and only n after the well 
     })
 
     is_yes = was.prompt is some(:confirm_well) and event is :key(:char('y' | 'Y'), :plain)
-    is_next = was.is_over() and was.prompt is none and event is :key(:char('n'), :plain)
+    is_n = was.prompt is none and event is :key(:char('n'), :plain)
+    is_s = was.prompt is none | some(:help) and event is :key(:char('s'), :plain)
+    is_next = (is_n and was.is_over()) or (is_s and was.card.is_finished())
     expect app.valley_number == was.valley_number + if is_next { 1 } else { 0 }
     expect app.game.well == if is_yes { was.rig } else if is_next { none } else { was.game.well }
 
