@@ -24,7 +24,7 @@ pub type Notice =
   | season_refused
 
 // Something that takes the next key.
-pub type Prompt = help | confirm_well | confirm_quit
+pub type Prompt = help | scorecard | confirm_well | confirm_quit
 
 pub type App {
   pub readonly valley_number: u32,
@@ -184,6 +184,8 @@ pub fn App.propose_quit(edit self) {
 }
 
 pub fn App.open_help(edit self) { @prompt = :help }
+
+pub fn App.open_scorecard(edit self) { @prompt = :scorecard }
 
 pub fn App.close_prompt(edit self) { @prompt = none }
 

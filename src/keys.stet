@@ -14,7 +14,7 @@ table movement_keys(direction: Direction) -> (Key, Char, Char) {
   :east  => (:right, 'l', 'L')
 }
 
-// A key that's passed on is left to the terminal, or to the instructions' scrolling.
+// A key that's passed on is left to the terminal, or to a dialog's scrolling.
 pub type Response = handled | passed_on | quit
 
 pub fn press(edit app: App, key: Key, mods: Mods) -> Response uses nothing {
@@ -93,16 +93,16 @@ spec fn has_drilled(before: App, after: App) -> Bool {
 fn answer_prompt(edit app: App, prompt: Prompt, key: Key, mods: Mods) -> Response {
   claim never uses App.drill
 
-  // Ctrl-C, Ctrl-Z and Ctrl-L have to keep working, and so do the keys that scroll the help.
+  // Ctrl-C, Ctrl-Z and Ctrl-L have to keep working, and so do the keys that scroll a dialog.
   if mods is :ctrl and key is :char('c' | 'z' | 'l') { return :passed_on }
-  if prompt is :help and key is :page_up | :page_down { return :passed_on }
+  if prompt is :help | :scorecard and key is :page_up | :page_down { return :passed_on }
 
   // Esc and then a quick y arrive as Alt-y, which mustn't dig the well.
   match (prompt, key, mods) {
     (:confirm_well, :char('y' | 'Y'), :plain) => app.dig_well()
     (:confirm_quit, :char('q'), :plain) => return :quit
-    (:help, :char('q'), :plain) => return quit_or_ask(edit app)
-    (:help, :char('s'), :plain) => {
+    (:help | :scorecard, :char('q'), :plain) => return quit_or_ask(edit app)
+    (:help | :scorecard, :char('s'), :plain) => {
       app.close_prompt()
       app.start_season()
     }
@@ -121,6 +121,7 @@ fn handle_keys(edit app: App, key: Key, mods: Mods) -> Response {
     (:char('w'), :plain) => app.propose_well()
     (:char('n'), :plain) => app.start_next_valley()
     (:char('s'), :plain) => app.start_season()
+    (:char('t'), :plain) => app.open_scorecard()
     (:char('?'), :plain) => app.open_help()
     (:char('q'), :plain) => return quit_or_ask(edit app)
     else => {

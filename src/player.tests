@@ -21,6 +21,7 @@ pub table Press  | keys: Str {
   dig_well       | "wy"
   next_valley    | "n"
   season         | "s"
+  scorecard      | "t"
   help           | "?"
 }
 

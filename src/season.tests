@@ -64,14 +64,14 @@ test "each of the rival's readings is the true depth and its estimate there, and
 }
 
 // Types the keys in a window that's quick to draw.
-fn season_after(first: u32, keys: Str) -> App {
+pub fn season_after(first: u32, keys: Str) -> App {
   var app = App.new(first, :season)
   _ = type_keys(edit app, keys, size: (1, 1))
   app
 }
 
 // Drills twice in valley 7, and then digs at the center of each of the other four.
-const whole_season = "dHHdwynwynwynwynwy"
+pub const whole_season = "dHHdwynwynwynwynwy"
 
 test "a season's purse pays for the boreholes, and carries on to the next village" {
   var app = App.new(7, :season)

@@ -10,6 +10,7 @@ import ./legend
 import ./map { Shading }
 import ./marks { Mark }
 import ./palette { Paint }
+import ./scorecard_view
 import ./status
 import ./survey
 import ./valley
@@ -64,6 +65,7 @@ fn draw(app: App, paint: Paint) {
   ui.label(" {status.line(app)}", style: Style { bold: is_news })
   footer(app)
   if app.prompt is some(:help) { help.show() }
+  if app.prompt is some(:scorecard) { scorecard_view.show(app.card) }
 }
 
 // Two games that differ only in water that wasn't drilled give the same things to draw. `draw`,
@@ -77,6 +79,7 @@ pub proof fn nothing_shown_peeks(app: App, other: App) {
   claim app.layers() == other.layers()
   claim standing(app) == standing(other)
   claim status.line(app) == status.line(other)
+  claim app.card == other.card
   claim who_leads(app) == who_leads(other)
   claim key_hints(app) == key_hints(other)
 }
@@ -187,11 +190,11 @@ fn key_hints(app: App) -> Str {
   }
 
   if app.prompt is some(:confirm_quit) { return "q quit  any other key cancels" }
-  if app.card.is_finished() { return "v maps  n next  s season  ? help  q quit" }
-  if app.is_over() { return "v maps  n next  ? help  q quit" }
+  if app.card.is_finished() { return "v maps  t card  n next  s season  ? help  q quit" }
+  if app.is_over() { return "v maps  t card  n next  ? help  q quit" }
   if app.can_start_season() {
     return "arrows move  d drill  w dig well  s season  ? help  q quit"
   }
 
-  "arrows move  d drill  v maps  w dig well  ? help  q quit"
+  "arrows move  d drill  v maps  w dig  t card  ? help  q quit"
 }

@@ -115,7 +115,7 @@ test "y with Alt or Ctrl is a no, and so is a Ctrl key that the terminal doesn't
 }
 
 test "Ctrl-C, Ctrl-Z and Ctrl-L are left to the terminal, and don't answer a prompt" {
-  prompt = each("w", "?", "dq")
+  prompt = each("w", "?", "t", "dq")
   expect screen_after("{prompt}{each("\x03", "\x1a", "\x0c")}") == screen_after(prompt)
 }
 
@@ -135,7 +135,7 @@ test "whatever is typed, only y at the question digs, and only n or s after a we
 
     is_yes = was.prompt is some(:confirm_well) and event is :key(:char('y' | 'Y'), :plain)
     is_n = was.prompt is none and event is :key(:char('n'), :plain)
-    is_s = was.prompt is none | some(:help) and event is :key(:char('s'), :plain)
+    is_s = was.prompt is none | some(:help | :scorecard) and event is :key(:char('s'), :plain)
     is_next = (is_n and was.is_over()) or (is_s and was.card.is_finished())
     expect app.valley_number == was.valley_number + if is_next { 1 } else { 0 }
     expect app.game.well == if is_yes { was.rig } else if is_next { none } else { was.game.well }
@@ -259,14 +259,16 @@ fn expect_no_peeking(
     == screens
 }
 
-// Shows both maps, the instructions and the well's question, before the first borehole and until
-// the money has run out.
+// Shows both maps, the instructions, the scorecard and the well's question, before the first
+// borehole and until the money has run out.
 const tour: List<Press> = [
   :switch_map,
   :switch_map,
   :propose_well,
   :north,
   :help,
+  :north,
+  :scorecard,
   :north,
   :drill,
   :drill,
@@ -288,6 +290,8 @@ const tour: List<Press> = [
   :move_and_drill,
   :move_and_drill,
   :switch_map,
+  :scorecard,
+  :north,
   :help,
 ]
 
@@ -428,7 +432,7 @@ test "q doesn't throw a survey away, but asks first" {
 test "in the middle of a survey, no single key but Ctrl-C quits" {
   set_time_limit(120s)
   var surveyed = App.new(7)
-  _ = type_keys(edit surveyed, each("d", "dw", "d?"))
+  _ = type_keys(edit surveyed, each("d", "dw", "d?", "dt"))
   quitting = every_key().filter(event => {
     var app = copy surveyed
     send_event(edit app, event).1

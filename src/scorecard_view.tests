@@ -1,0 +1,102 @@
+import ./app { App }
+import ./player { send_event, type_keys }
+import ./season { season_after, whole_season }
+
+// Returns the lines inside the dialog's frame that aren't blank, with single spaces between words.
+fn card_after(edit app: App, keys: Str, size: (Int, Int) = (80, 24)) -> List<Text> {
+  screen = type_keys(edit app, keys, size).text()
+  lines = screen.lines()
+    .filter_map(line => line.split_text("│").get(1).map(inside => inside.words().list().join(" ")))
+  lines.filter(line => not line.is_empty())
+}
+
+test "before the first well, the scorecard has no rows, and the purses are whole" {
+  var app = App.new(7)
+  expect card_after(edit app, each("t", "dt")) == [
+    "You Rival",
+    "Valley Best site Well Spent Pts Well Spent Pts",
+    "Purse $800 $800",
+    "Total 0 0",
+    "No well has been dug yet.",
+    "Press any key to go back, or q to quit.",
+  ]
+}
+
+test "the scorecard stays as it stood at the last well, until the next" {
+  var app = season_after(7, "dHHdwy{each("", "v", "n", "ndLd")}")
+  expect card_after(edit app, "t")[2..6] == [
+    "7 8.8 m 9.1 m $350 1418 9.5 m $200 1410",
+    "Purse $2650 $2800",
+    "Total 1418 1410",
+    "You lead by 8",
+  ]
+}
+
+test "after a single valley's well, it adds the points for money" {
+  var app = App.new(7)
+  expect card_after(edit app, "dHHdwyt")[2..7] == [
+    "7 8.8 m 9.1 m $350 1418 9.5 m $200 1410",
+    "Purse $450 $600",
+    "Points for money 90 120",
+    "Total 1508 1530",
+    "Rival won",
+  ]
+}
+
+test "after a season's fifth well, it has five rows and the points for money" {
+  var app = season_after(7, whole_season)
+  expect card_after(edit app, "t")[2..11] == [
+    "7 8.8 m 9.1 m $350 1418 9.5 m $200 1410",
+    "8 7.0 m 52.4 m $0 552 22.4 m $1300 1152",
+    "9 10.1 m 24.8 m $0 1104 13.8 m $500 1324",
+    "10 6.7 m 48.1 m $0 638 16.4 m $500 1272",
+    "11 8.9 m 29.6 m $0 1008 10.1 m $500 1398",
+    "Purse $2650 $0",
+    "Points for money 530 0",
+    "Total 5250 6556",
+    "Rival won",
+  ]
+}
+
+test "the widest scorecard is whole at 80 columns and at 60" {
+  var app = season_after(4_294_967_290, "{"dl".repeat(15)}wynwynwynwynwy")
+  wide = card_after(edit app, "t", (200, 60))
+  expect wide.size == 12 and not wide.join("").contains("…")
+  expect card_after(edit app, "", (each(80, 60), 24)) == wide
+}
+
+test "the key that closes the scorecard does nothing else" {
+  before = season_after(7, "dHHdwy")
+  var app = copy before
+  _ = type_keys(edit app, "t{each("t", "n", "d", "v", "l", "?", "\r")}")
+  expect app == before
+}
+
+test "s does from the scorecard what it does from the instructions" {
+  before = season_after(7, each("d", whole_season))
+  var app = copy before, other = copy before
+  expect type_keys(edit app, "ts").runs() == type_keys(edit other, "?s").runs()
+}
+
+test "t only closes a question or the instructions" {
+  var app = season_after(7, "d{each("w", "q", "?")}t")
+  expect app == season_after(7, "d")
+}
+
+test "q closes the scorecard and asks about the season, and a second q quits" {
+  var app = season_after(7, "wyqyn")
+  screen = type_keys(edit app, "tq").text()
+  expect screen.contains("Quit and abandon this season?") and not screen.contains("Scorecard")
+  expect send_event(edit app, :key(:char('q'), :plain)).1
+}
+
+test "in a short window, Page Down and Page Up scroll the scorecard" {
+  (keys, shown, hidden) = each(
+    ("", "Best site", "Total"),
+    ("\x1b[6~\x1b[6~", "Total", "Best site"),
+    ("\x1b[6~\x1b[5~", "Best site", "Total"),
+  )
+  var app = season_after(7, whole_season)
+  card = card_after(edit app, "t{keys}", (60, 10)).join("\n")
+  expect card.contains(shown) and not card.contains(hidden)
+}
