@@ -62,3 +62,8 @@ test "with no money, the rival still digs its well" {
   played = play_rival(valley.generate(7), 0, 1)
   expect played.boreholes.is_empty() and played.well == grid.center
 }
+
+test "the rival doesn't drill away its purse around a reading that it can't hope to beat" {
+  played = play_rival(valley.generate(8), 2800, 4)
+  expect played.starting_money - played.money <= 800
+}

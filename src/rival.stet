@@ -21,10 +21,13 @@ const openings = [Plot { column: 7, row: 9 }, Plot { column: 32, row: 10 }]
 const savings_per_village = 500
 const good_enough = 120
 
+// A borehole in soil costs as many points as a meter of depth does.
+const least_gain = 10
+
 // The shallowest water is seldom within this many plots of an edge, though the uncertainty is
 // greatest there.
 const margin = 5
-const handicap_per_plot = 30
+const handicap_per_plot = 40
 
 pub fn choose(known: Knowledge) -> Move uses nothing {
   // It asks only for boreholes that the rules allow.
@@ -39,15 +42,14 @@ pub fn choose(known: Knowledge) -> Move uses nothing {
   }
 
   estimates = survey.estimate(known.boreholes) else return :dig(grid.center)
-  if known.boreholes.all(borehole => borehole.depth > good_enough) {
-    site = known.affordable_plots()
-      .min_by(plot => hoped_for_depth(estimates.at(plot), plot) + known.price_at(plot) / 2)
-    if site is some(plot) { return :drill(plot) }
+  best = known.boreholes.map(borehole => borehole.depth).min() else panic("there are boreholes")
+  next = known.affordable_plots().min_by(plot => known.hoped_for_depth(plot, estimates))
+  if best > good_enough and next is some(plot) {
+    if known.hoped_for_depth(plot, estimates) <= best - least_gain { return :drill(plot) }
   }
 
-  :dig(
-    grid.plots.min_by(plot => cautious_depth(estimates.at(plot))) else panic("a valley has plots")
-  )
+  site = grid.plots.min_by(plot => cautious_depth(estimates.at(plot)))
+  :dig(site else panic("a valley has plots"))
 }
 
 fn Knowledge.price_at(self, plot: Plot) -> Dollars { game.price(@ground.at(plot)) }
@@ -60,10 +62,16 @@ fn Knowledge.affordable_plots(self) -> List<Plot> {
   })
 }
 
-fn hoped_for_depth(guess: Estimate, plot: Plot) -> Int {
+// How shallow the water might be, with handicaps for lying near an edge and for costing more than
+// soil does, at a decimeter for each dollar.
+fn Knowledge.hoped_for_depth(self, plot: Plot, estimates: Grid<Estimate>) -> Int {
   across = min(plot.column, grid.columns - 1 - plot.column)
   down = min(plot.row, grid.rows - 1 - plot.row)
-  guess.depth - guess.uncertainty + handicap_per_plot * max(margin - min(across, down), 0)
+  for_edge = handicap_per_plot * max(margin - min(across, down), 0)
+  for_price = @price_at(plot) - game.price(:soil)
+
+  guess = estimates.at(plot)
+  guess.depth - guess.uncertainty * 3 / 2 + for_edge + for_price
 }
 
 fn cautious_depth(guess: Estimate) -> Int { guess.depth + guess.uncertainty / 2 }

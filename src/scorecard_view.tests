@@ -47,13 +47,13 @@ test "after a season's fifth well, it has five rows and the points for money" {
   var app = season_after(7, whole_season)
   expect card_after(edit app, "t")[2..11] == [
     "7 8.8 m 9.1 m $350 1418 9.5 m $200 1410",
-    "8 7.0 m 52.4 m $0 552 22.4 m $1300 1152",
-    "9 10.1 m 24.8 m $0 1104 13.8 m $500 1324",
-    "10 6.7 m 48.1 m $0 638 16.4 m $500 1272",
-    "11 8.9 m 29.6 m $0 1008 10.1 m $500 1398",
-    "Purse $2650 $0",
-    "Points for money 530 0",
-    "Total 5250 6556",
+    "8 7.0 m 52.4 m $0 552 11.0 m $600 1380",
+    "9 10.1 m 24.8 m $0 1104 10.3 m $800 1394",
+    "10 6.7 m 48.1 m $0 638 15.8 m $500 1284",
+    "11 8.9 m 29.6 m $0 1008 9.1 m $700 1418",
+    "Purse $2650 $200",
+    "Points for money 530 40",
+    "Total 5250 6926",
     "Rival won",
   ]
 }
