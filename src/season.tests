@@ -200,3 +200,34 @@ test "at the well's question, s is only a no" {
   _ = type_keys(edit app, "ws")
   expect app == App.new(7)
 }
+
+test "no line is cut short at 80 by 24, even with the longest number and the widest lead" {
+  (format, keys) = each(
+    (Format.single, ""),
+    (Format.single, "d"),
+    (Format.single, "ds"),
+    (Format.single, "w"),
+    (Format.single, "wy"),
+    (Format.single, "wyv"),
+    (Format.season, ""),
+    (Format.season, "wynwynwynwy"),
+    (Format.season, "wynwynwynwyq"),
+    (Format.season, "wynwynwynwynwy"),
+  )
+  var app = App.new(4_294_967_290, format)
+  screen = screen_after(edit app, keys)
+  expect not screen.contains("…") and screen.contains("Valley 42949672")
+  expect if keys == "wynwynwynwy" { app.card.lead() <= -1000 } else { true }
+}
+
+test "the key hints offer s only when it would start a season" {
+  (format, keys, hints) = each(
+    (Format.single, "", "arrows move  d drill  w dig well  s season  ? help  q quit"),
+    (Format.single, "d", "arrows move  d drill  v maps  w dig  t card  ? help  q quit"),
+    (Format.single, "wy", "v maps  t card  n next  s season  ? help  q quit"),
+    (Format.season, "", "arrows move  d drill  v maps  w dig  t card  ? help  q quit"),
+    (Format.season, "wy", "v maps  t card  n next  ? help  q quit"),
+  )
+  var app = App.new(7, format)
+  expect screen_after(edit app, keys).lines()[23].contains(hints)
+}

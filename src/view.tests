@@ -203,6 +203,24 @@ test "? shows all of the instructions, and the key that closes them does nothing
   expect screen_after("?{each("d", "w", "l", "?")}") == screen_after("")
 }
 
+test "the instructions give the prices, explain the season and the rival, and fit at 80 by 24" {
+  screen = screen_after("?")
+  inside =
+    screen.lines().filter_map(line => line.split_text("│").get(1).map(text => "{text.trim()}"))
+  words = inside.join(" ")
+  for expected in [
+    "$100 in soil, $150 in gravel and $250 in rock",
+    "A season is 5 villages on one purse of $3000",
+    "A rival surveys every game",
+    "start a season, or show the scorecard",
+    "Press any key to play",
+  ] {
+    expect words.contains(expected)
+  }
+
+  expect not screen.contains("…") and screen.contains("$800 left") and screen.contains("Valley 1")
+}
+
 test "the header says when no more boreholes can be paid for" {
   expect not screen_after("dldldldldldld").contains("time to dig")
   expect screen_after("dldldldldldldld").contains("$0 left: time to dig the well")
