@@ -49,6 +49,10 @@ pub type App {
       and theirs.well is not none
       and theirs.money == @card.purse(:rival)
   }
+  // From then on, the scorecard's last row is this valley's.
+  claim if @rival is some(theirs) {
+    @card.villages.last() is some(village) and village.is_record_of(@valley_number, @game, theirs)
+  }
   // The player spends from the purse on the scorecard, which catches up at each well.
   claim @card.purse(:player) == if @is_over() { @game.money } else { @game.starting_money }
   claim if @card.is_finished() { @is_over() }
@@ -98,6 +102,23 @@ pub spec fn App.is_at_start_of(self, number: u32, card: Scorecard) -> Bool {
     and @layer is :estimate
     and @notice is none
     and @prompt is none
+}
+
+// At any point in a game, what each surveyor has spent and has left make up the starting purse.
+pub proof fn money_adds_up(app: App) {
+  spec purse = if app.card.format is :season { 3000 } else { 800 }
+  spec spent_here = app.game.boreholes.sum(borehole => app.game.price_at(borehole.plot))
+  spec unrecorded = if app.is_over() { 0 } else { spent_here }
+  claim app.card.villages.sum(village => village.player.spent) + unrecorded + app.game.money
+    == purse
+  claim app.card.villages.sum(village => village.rival.spent) + app.card.purse(:rival) == purse
+}
+
+// The header takes a single valley's score from its outcome, and the scorecard has to agree.
+pub proof fn a_single_valley_keeps_its_score(app: App) {
+  claim if app.card.format is :single and app.game.outcome() is some(outcome) {
+    app.card.score(:player) == outcome.score
+  }
 }
 
 // The valleys' numbers may differ too, since a number is enough to make the water again.
