@@ -6,6 +6,7 @@ import ./app { App }
 import ./depth { Depth }
 import ./grid { Grid, Plot }
 import ./player { Side, type_keys }
+import ./season { season_after, whole_season }
 import ./valley { Ground, Valley }
 
 // A column and a row of the map.
@@ -185,6 +186,15 @@ fn whole_numbers_in(line: Str) -> List<Text> {
 test "no window is so narrow that a number outside the map turns into another" {
   var app = App.in_valley(12_345, numbered_valley(best_site: Plot { column: 3, row: 3 }))
   _ = type_keys(edit app, each("", "d", "dLd", "dLv", "dLw", "dLwy", "dLwyl", "dLwyv", "dLwyvvv"))
+  expect_no_cut_numbers(edit app)
+}
+
+test "nor is one so narrow that a season's purse, score or lead turns into another" {
+  var app = season_after(7, each("d", "dwy", "dwynwy", whole_season))
+  expect_no_cut_numbers(edit app)
+}
+
+fn expect_no_cut_numbers(edit app: App) {
   wide = type_keys(edit app, "", size: (200, 5)).text()
   for width in 1..=80 {
     narrow = type_keys(edit app, "", size: (width, 5)).text()

@@ -5,8 +5,9 @@ import ./app { App }
 import ./depth
 import ./game
 import ./grid
+import ./referee
 import ./scorecard { Entry, Format }
-import ./player { every_key, send_event, type_keys }
+import ./player { Press, every_key, send_event, type_keys }
 import ./valley
 
 fn screen_after(edit app: App, keys: Str) -> Text { type_keys(edit app, keys).text() }
@@ -230,4 +231,38 @@ test "the key hints offer s only when it would start a season" {
   )
   var app = App.new(7, format)
   expect screen_after(edit app, keys).lines()[23].contains(hints)
+}
+
+type Survey = List<Press> where it.size <= 12
+
+// The sums here are worked out from the ticket's words, and not by the scorecard's code.
+test "however a season is played, the money and the points add up, and the rival is unmoved" (
+  first: u32,
+  surveys: [Survey; 5],
+) {
+  set_time_limit(120s)
+  var app = App.new(first, :season)
+  var my_money = 3000, my_points = 0, its_money = 3000, its_points = 0
+  for at, presses in surveys {
+    keys = presses.filter(press => press is not :dig_well).map(press => "{press.keys}").join("")
+
+    // The x closes anything that's open.
+    _ = type_keys(edit app, "{if at > 0 { "n" } else { "" }}{keys}xwy", size: (1, 1))
+
+    land = valley.generate(first +% u32(at))
+    my_money -= app.game.boreholes.sum(borehole => game.price(land.ground.at(borehole.plot)))
+    my_points += 2 * (800 - land.water.at(app.rig))
+
+    alone = referee.play_rival(land, game.Dollars(its_money), 5 - at)
+    its_money -= alone.boreholes.sum(borehole => game.price(land.ground.at(borehole.plot)))
+    its_points += 2 * (800 - land.water.at(alone.well else panic("the rival digs a well")))
+    if at == 4 {
+      (my_points, its_points) = (my_points + my_money / 5, its_points + its_money / 5)
+    }
+
+    expect app.rival == alone and app.game.money == my_money
+    expect (app.card.purse(:player), app.card.purse(:rival)) == (my_money, its_money)
+    expect app.card.score(:player).total() == my_points
+    expect app.card.score(:rival).total() == its_points
+  }
 }

@@ -106,6 +106,18 @@ test "boreholes that are side by side and disagree wildly don't upset the arithm
   expect_textbook_answer(samples, each(grid.center, Plot { column: 3, row: 1 }))
 }
 
+test "thirty boreholes in a huddle, drilled in any order, still meet their readings" (
+  number: u32,
+  corner: Plot,
+) {
+  water = valley.generate(number).water
+  huddle = grid.plots.sorted_by(plot => plot.distance_to(corner)).first_items(36)
+  var rng = random.new(number)
+  samples = rng.sample(huddle, 30).map(plot => Sample { plot, depth: water.at(plot) })
+  expect_surface_meets_readings(samples)
+  expect_textbook_answer(samples, grid.center)
+}
+
 test "a new sample shrinks the uncertainty around it, and raises it nowhere" (drawn: Samples) {
   samples = without_repeats(drawn)
   before = estimate(samples[..samples.size - 1]) else return

@@ -5,6 +5,7 @@ import ./depth
 import ./fixtures { sloping_valley }
 import ./grid { Grid }
 import ./player { Press, Presses, Side, every_key, send_event, type_keys }
+import ./season { season_after }
 import ./valley { Valley }
 
 fn frame_after(keys: Str, land: Valley = sloping_valley(), size: (Int, Int) = (80, 24)) -> Frame {
@@ -324,6 +325,14 @@ test "no screen peeks on a tour of the game, in a tiny, usual or large window, w
 test "no screen peeks on the tour, even if the hidden water is as shallow or as deep as can be" {
   other = each(OtherWater.shallowest, :deepest)
   expect_no_peeking(valley.generate(7), tour, (80, 24), :in_color(35), other)
+}
+
+test "no screen peeks in a season's later village, where the rival has already shown its hand" {
+  card = season_after(7, "dHHdwyn").card
+  land = valley.generate(8)
+  (screens, app) = play(App.in_valley(8, land, card), tour, (80, 24), :in_color(35))
+  other = App.in_valley(8, with_other_water(land, app, each(OtherWater.all)), card)
+  expect play(other, tour, (80, 24), :in_color(35)).0 == screens
 }
 
 test "until the well is dug, no screen depends on water that wasn't drilled" (

@@ -1,4 +1,5 @@
-// Plays a whole game in the built program, PROGRAM, on an ordinary terminal and on a huge one.
+// Plays a single valley and then a season in the built program, PROGRAM, on an ordinary terminal
+// and on a huge one.
 import exec
 import net
 import settings
@@ -23,6 +24,13 @@ const steps: List<(Text, Text)> = [
   ("HHHHw", "± 0.0 m."),
   ("y", "and the best site is"),
   ("n", "$800 left"),
+  ("s", "Village 1 of 5  $3000 left"),
+  // This tries more plots than the purse can pay for.
+  ("HHHH{"dl".repeat(39)}w", "Dig the well here?"),
+  ("yv", "The rival estimated"),
+  ("nq", "Quit and abandon this season?"),
+  ("ywynwynwynwy", "s season"),
+  ("t", "Points for money"),
 ]
 
 fn play(columns: tui.Dimension, rows: tui.Dimension) {
