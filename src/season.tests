@@ -235,7 +235,7 @@ test "the key hints offer s only when it would start a season" {
 
 type Survey = List<Press> where it.size <= 12
 
-// The sums here are worked out from the ticket's words, and not by the scorecard's code.
+// The sums here are worked out from the rules in README.md, and not by the scorecard's code.
 test "however a season is played, the money and the points add up, and the rival is unmoved" (
   first: u32,
   surveys: [Survey; 5],
