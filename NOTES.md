@@ -1,7 +1,7 @@
 # Notes
 
 ## Open questions about the spec
-- Should `s` start a season from the scorecard? The scorecard "closes as the instructions do", so for now it does, as from the instructions. After a game's last well, that leaves the final scores behind.
+- Should one `r` be enough in the middle of a game? It's meant to work "wherever I could move the rig", but rule 10 says that no single key throws away a paid-for survey or a season under way. So for now `r` asks first at just those times, as `q` does, and a second `r` starts over.
 
 ## Rules that must always hold
 1. The maps never peek. Until I dig a valley's well, all that I see of its water comes from my own boreholes, and no key tells me anything about water that I haven't drilled. Nothing of the rival's work there shows until then, not even its purse.
@@ -16,6 +16,8 @@
 10. Apart from Ctrl-C, no single key throws away a survey that I've spent money on, or a season in which I've drilled or dug.
 11. The rival plays fair. It pays what I would, knows only the water that it has drilled, and nothing that I do changes its play.
 12. For each of us, the money spent and the money left always add up to the starting purse.
+13. A game that's started over has the same ground and water as before, and the rival plays it the same way.
+14. Nothing from an earlier try counts toward either purse or either score.
 
 ## Other rules that a player would notice
 - The valley is 40 by 20 plots in any window, so resizing never changes a game. Moving the rig is free.
@@ -27,7 +29,9 @@
 - Running out of money doesn't end the game, or the season. The player still chooses where to dig.
 - At the question before the well, any key but `y` or `Y` means no, even `q`, and so does `y` with Alt or Ctrl.
 - In a single valley with at least one borehole and no well yet, `q` asks "Quit and abandon this survey?". From a season's first borehole or well until its fifth well, it asks "Quit and abandon this season?". Only a second plain `q` quits, with exit status 0. Any other key cancels, even `y`.
-- A key that closes a question, the instructions or the scorecard does nothing else, except that `q` and `s` in the instructions or the scorecard do what they do on the map. Ctrl-C, Ctrl-Z and Ctrl-L work as usual, and close none of them.
+- A plain, lower-case `r` starts the game over: a single valley as itself, and a season from the valley where it began, whether by `--season` or by `s`. The new game is just as `--valley N` or `--season N` gives it, with the instructions closed, and nothing marks it as a second try.
+- Whenever `q` would ask first, so does `r`: "Start over and abandon this survey?", or "…this season?". Only a second plain `r` starts over. Any other key cancels, even `y` or `q`.
+- A key that closes a question, the instructions or the scorecard does nothing else, except that `q` in the instructions or the scorecard, and `s` in the instructions, do what they do on the map. Ctrl-C, Ctrl-Z and Ctrl-L work as usual, and close none of them.
 - Page Up and Page Down scroll the instructions and the scorecard in a short window, and never close them.
 - After the well, the rig still moves, to compare the estimate with the truth. The next valley is the one with the next number, and 0 follows 4294967295.
 - `s` starts a season where I am if it's a single valley with no borehole or well, and at the next valley once the game's last well is dug. Otherwise it's refused, even in a season that has only just begun. After the fifth well, `n` gives a single valley.
@@ -35,7 +39,7 @@
 - Who's ahead, or who won, stays at the left of the bottom line until I leave the valley. Until the last well, the totals count depth alone. Equal totals are a tie.
 - The scorecard's purses and totals are as they stood at the last well, so my purse there leaves out what I've spent since.
 - The Rival map marks only the rival's boreholes and well. We may drill or dig in the same plots.
-- The key hints offer `s` only when it would start a season. In an untouched single valley they leave out `v` and `t`, which have nothing to show yet.
+- The key hints offer `r` after a game's last well. They offer `s` only in an untouched single valley, where they leave out `v` and `t`, which have nothing to show yet.
 - A mark's depth is left off the map if there's no room for all of it, or if it could be taken for another mark's. In a small window, marks can share a cell, and the one under the rig is shown.
 - In a narrow window, the legend leaves out the labels that don't fit whole, and other lines end in an ellipsis.
 - With no colors, as under NO_COLOR, the maps are drawn in shades.
