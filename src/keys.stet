@@ -102,7 +102,7 @@ fn answer_prompt(edit app: App, prompt: Prompt, key: Key, mods: Mods) -> Respons
     (:confirm_well, :char('y' | 'Y'), :plain) => app.dig_well()
     (:confirm_quit, :char('q'), :plain) => return :quit
     (:help | :scorecard, :char('q'), :plain) => return quit_or_ask(edit app)
-    (:help | :scorecard, :char('s'), :plain) => {
+    (:help, :char('s'), :plain) => {
       app.close_prompt()
       app.start_season()
     }

@@ -1,5 +1,6 @@
 import ./app { App }
 import ./player { send_event, type_keys }
+import ./scorecard { Format }
 import ./season { season_after, whole_season }
 
 // Returns the lines inside the dialog's frame that aren't blank, with single spaces between words.
@@ -72,10 +73,15 @@ test "the key that closes the scorecard does nothing else" {
   expect app == before
 }
 
-test "s does from the scorecard what it does from the instructions" {
-  before = season_after(7, each("d", whole_season))
-  var app = copy before, other = copy before
-  expect type_keys(edit app, "ts").runs() == type_keys(edit other, "?s").runs()
+test "s only closes the scorecard, even where it would start a season from the map" {
+  var app = App.new(7, each(Format.all))
+  before = type_keys(edit app, each("", "d", "wy")).runs()
+  was = copy app
+  expect type_keys(edit app, "ts").runs() == before and app == was
+}
+
+test "s on the scorecard doesn't lose a season's final scores" {
+  expect season_after(7, "{whole_season}ts") == season_after(7, whole_season)
 }
 
 test "t only closes a question or the instructions" {

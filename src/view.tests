@@ -136,7 +136,7 @@ test "whatever is typed, only y at the question digs, and only n or s after a we
 
     is_yes = was.prompt is some(:confirm_well) and event is :key(:char('y' | 'Y'), :plain)
     is_n = was.prompt is none and event is :key(:char('n'), :plain)
-    is_s = was.prompt is none | some(:help | :scorecard) and event is :key(:char('s'), :plain)
+    is_s = was.prompt is none | some(:help) and event is :key(:char('s'), :plain)
     is_next = (is_n and was.is_over()) or (is_s and was.card.is_finished())
     expect app.valley_number == was.valley_number + if is_next { 1 } else { 0 }
     expect app.game.well == if is_yes { was.rig } else if is_next { none } else { was.game.well }
