@@ -24,7 +24,7 @@ pub type Notice =
   | season_refused
 
 // Something that takes the next key.
-pub type Prompt = help | scorecard | confirm_well | confirm_quit
+pub type Prompt = help | scorecard | confirm_well | confirm_quit | confirm_start_over
 
 pub type App {
   pub readonly valley_number: u32,
@@ -40,7 +40,7 @@ pub type App {
   // only while they matter.
   claim if @layer is :truth | :rival or @notice is some(:well_dug) { @is_over() }
   claim if @prompt is some(:confirm_well) { not @is_over() }
-  claim if @prompt is some(:confirm_quit) { @has_progress_to_lose() }
+  claim if @prompt is some(:confirm_quit | :confirm_start_over) { @has_progress_to_lose() }
   // The rival doesn't set foot in a valley until the player's well is dug, so it has nothing to
   // leak.
   claim (@rival is not none) == @is_over()
@@ -61,18 +61,20 @@ pub type App {
     @game.boreholes.last() == Sample { plot: @rig, depth: reading }
   }
   // Each kind of change to the game has one step that may make it, whatever steps are added later.
-  claim every method except [start_next_valley, start_season] {
+  claim every method except [start_next_valley, start_season, start_over] {
     @valley_number == old @valley_number and @game.land() == (old @game).land()
   }
-  claim every method except [drill, dig_well, start_next_valley, start_season] {
+  claim every method except [drill, dig_well, start_next_valley, start_season, start_over] {
     @game == old @game
   }
-  claim every method except [dig_well, start_next_valley, start_season] {
+  claim every method except [dig_well, start_next_valley, start_season, start_over] {
     @card == old @card and @rival == old @rival
   }
   // The rig stays where the player put it, and the map that they chose stays up.
-  claim every method except [move_rig, start_next_valley, start_season] { @rig == old @rig }
-  claim every method except [switch_layer, dig_well, start_next_valley, start_season] {
+  claim every method except [move_rig, start_next_valley, start_season, start_over] {
+    @rig == old @rig
+  }
+  claim every method except [switch_layer, dig_well, start_next_valley, start_season, start_over] {
     @layer == old @layer
   }
 
@@ -204,6 +206,12 @@ pub fn App.propose_quit(edit self) {
   @prompt = :confirm_quit
 }
 
+pub fn App.propose_start_over(edit self) {
+  proved require @has_progress_to_lose()
+
+  @prompt = :confirm_start_over
+}
+
 pub fn App.open_help(edit self) { @prompt = :help }
 
 pub fn App.open_scorecard(edit self) { @prompt = :scorecard }
@@ -287,9 +295,22 @@ pub fn App.start_season(edit self) {
   } else if @card.is_finished() {
     self = App.new(@valley_number +% 1, :season)
   } else {
-    card = Scorecard.new(:season)
-    self = App { valley_number: @valley_number, game: @game.with_money(card.purse(:player)), card }
+    self = @new_game_here(:season)
   }
+}
+
+// Goes back to the start of this game, which for a season is its first village.
+pub fn App.start_over(edit self) {
+  self = if @village_number() == 1 {
+    @new_game_here(@card.format)
+  } else {
+    App.new(@card.villages[0].valley_number, @card.format)
+  }
+}
+
+fn App.new_game_here(take self, format: Format) -> App {
+  card = Scorecard.new(format)
+  App { valley_number: @valley_number, game: @game.with_money(card.purse(:player)), card }
 }
 
 // Counts from 1.

@@ -50,9 +50,9 @@ pub fn Game.new(take valley: Valley, money: Dollars = budget) -> Game {
   Game { valley, starting_money: money, money }
 }
 
-// The same valley with another purse. It's only for a game that hasn't begun.
+// A new game in the same valley, with this purse.
 pub fn Game.with_money(take self, money: Dollars) -> Game {
-  proved require @is_fresh(@starting_money) and money % 50 == 0
+  proved require money % 50 == 0
 
   Game.new(@valley, money)
 }

@@ -101,6 +101,7 @@ fn answer_prompt(edit app: App, prompt: Prompt, key: Key, mods: Mods) -> Respons
   match (prompt, key, mods) {
     (:confirm_well, :char('y' | 'Y'), :plain) => app.dig_well()
     (:confirm_quit, :char('q'), :plain) => return :quit
+    (:confirm_start_over, :char('r'), :plain) => app.start_over()
     (:help | :scorecard, :char('q'), :plain) => return quit_or_ask(edit app)
     (:help, :char('s'), :plain) => {
       app.close_prompt()
@@ -121,6 +122,7 @@ fn handle_keys(edit app: App, key: Key, mods: Mods) -> Response {
     (:char('w'), :plain) => app.propose_well()
     (:char('n'), :plain) => app.start_next_valley()
     (:char('s'), :plain) => app.start_season()
+    (:char('r'), :plain) => start_over_or_ask(edit app)
     (:char('t'), :plain) => app.open_scorecard()
     (:char('?'), :plain) => app.open_help()
     (:char('q'), :plain) => return quit_or_ask(edit app)
@@ -138,6 +140,11 @@ fn quit_or_ask(edit app: App) -> Response {
   if not app.has_progress_to_lose() { return :quit }
   app.propose_quit()
   :handled
+}
+
+// r is next to d and t, so it may have been a slip too.
+fn start_over_or_ask(edit app: App) {
+  if app.has_progress_to_lose() { app.propose_start_over() } else { app.start_over() }
 }
 
 // Returns which way this key moves the rig, and by how many plots.

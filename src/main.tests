@@ -123,6 +123,15 @@ test "without --valley, it's one of 100,000, at random" {
   expect Random.below(100_000) called
 }
 
+test "r keeps a random valley's number" {
+  run_as_written()
+  Random.below.answer_next(4321)
+  Stdin.after(1s, " wyr")
+  Stdin.after(2s, "q")
+  expect main() == 0 and last_screen().contains("Valley 4321")
+  expect last_screen().contains("$800 left") and Random.below.calls.size == 1
+}
+
 test "a valley's number has to be in range" {
   run_as_written()
   Env.arguments = [each("--valley", "--season"), each("-1", "4294967296", "wet")]

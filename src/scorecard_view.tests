@@ -4,7 +4,7 @@ import ./scorecard { Format }
 import ./season { season_after, whole_season }
 
 // Returns the lines inside the dialog's frame that aren't blank, with single spaces between words.
-fn card_after(edit app: App, keys: Str, size: (Int, Int) = (80, 24)) -> List<Text> {
+pub fn card_after(edit app: App, keys: Str, size: (Int, Int) = (80, 24)) -> List<Text> {
   screen = type_keys(edit app, keys, size).text()
   lines = screen.lines()
     .filter_map(line => line.split_text("│").get(1).map(inside => inside.words().list().join(" ")))

@@ -213,6 +213,7 @@ test "no line is cut short at 80 by 24, even with the longest number and the wid
     (Format.season, ""),
     (Format.season, "wynwynwynwy"),
     (Format.season, "wynwynwynwyq"),
+    (Format.season, "wynwynwynwyr"),
     (Format.season, "wynwynwynwynwy"),
   )
   var app = App.new(4_294_967_290, format)

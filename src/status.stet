@@ -13,6 +13,13 @@ pub fn line(app: App) -> Text {
     }
   }
 
+  if app.prompt is some(:confirm_start_over) {
+    return match app.card.format {
+      :single => "Start over and abandon this survey?"
+      :season => "Start over and abandon this season?"
+    }
+  }
+
   match app.notice {
     some(:struck(reading, expected)) => describe_strike(app, reading, expected)
     some(:well_dug) => describe_well(app.game.outcome() else panic("the well was just dug"))

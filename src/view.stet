@@ -23,7 +23,7 @@ pub fn show(edit app: App, paint: Paint) {
   // Only the keys drill, dig or make a valley, so nothing else can peek by trying that on a copy.
   claim never uses Game.drill except [keys.press]
   claim never uses Game.dig_well except [keys.press]
-  claim never uses valley.generate except [App.start_next_valley, App.start_season]
+  claim never uses valley.generate except [App.start_next_valley, App.start_season, App.start_over]
 
   // `no_key_peeks` covers only what `keys.press` does, so a key can't be given a meaning here.
   claim never uses ui.is_pressed except [ui.dialog]
@@ -190,6 +190,7 @@ fn key_hints(app: App) -> Str {
   }
 
   if app.prompt is some(:confirm_quit) { return "q quit  any other key cancels" }
+  if app.prompt is some(:confirm_start_over) { return "r start over  any other key cancels" }
   if app.card.is_finished() { return "v maps  t card  n next  s season  ? help  q quit" }
   if app.is_over() { return "v maps  t card  n next  ? help  q quit" }
   if app.can_start_season() {

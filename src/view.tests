@@ -116,14 +116,14 @@ test "y with Alt or Ctrl is a no, and so is a Ctrl key that the terminal doesn't
 }
 
 test "Ctrl-C, Ctrl-Z and Ctrl-L are left to the terminal, and don't answer a prompt" {
-  prompt = each("w", "?", "t", "dq")
+  prompt = each("w", "?", "t", "dq", "dr")
   expect screen_after("{prompt}{each("\x03", "\x1a", "\x0c")}") == screen_after(prompt)
 }
 
 // The game's own keys, the same with Ctrl or Alt, and anything else that a terminal can send.
 type Input = press(Press) | press_with(Press, tui.Mods) | other(tui.Event)
 
-test "whatever is typed, only y at the question digs, and only n or s after a well starts a valley" (
+test "whatever is typed, only y at the question digs, and only n, s or r starts a valley" (
   inputs: List<Input>,
 ) {
   var app = App.in_valley(1, sloping_valley()), session = ui.Session.new((40, 8))
@@ -138,6 +138,14 @@ test "whatever is typed, only y at the question digs, and only n or s after a we
     is_n = was.prompt is none and event is :key(:char('n'), :plain)
     is_s = was.prompt is none | some(:help) and event is :key(:char('s'), :plain)
     is_next = (is_n and was.is_over()) or (is_s and was.card.is_finished())
+    is_r = event is :key(:char('r'), :plain)
+    is_free = was.prompt is none and not was.has_progress_to_lose()
+    if is_r and (is_free or was.prompt is some(:confirm_start_over)) {
+      expect app.valley_number == was.valley_number - u32(was.village_number() - 1)
+      expect app.game.well is none and app.game.boreholes.is_empty()
+      continue
+    }
+
     expect app.valley_number == was.valley_number + if is_next { 1 } else { 0 }
     expect app.game.well == if is_yes { was.rig } else if is_next { none } else { was.game.well }
 
@@ -229,7 +237,7 @@ test "the header says when no more boreholes can be paid for" {
 }
 
 test "the keys and the valley's number fit side by side" {
-  expect not screen_after(each("", "w", "wy", "dq")).contains("…")
+  expect not screen_after(each("", "w", "wy", "dq", "dr")).contains("…")
   var app = App.new(u32.max_value())
   frame = type_keys(edit app, "", paint: :in_shades)
   expect frame.text().contains("q quit") and frame.text().contains("Valley 4294967295")
@@ -459,7 +467,7 @@ test "q doesn't throw a survey away, but asks first" {
 test "in the middle of a survey, no single key but Ctrl-C quits" {
   set_time_limit(120s)
   var surveyed = App.new(7)
-  _ = type_keys(edit surveyed, each("d", "dw", "d?", "dt"))
+  _ = type_keys(edit surveyed, each("d", "dw", "d?", "dt", "dr"))
   quitting = every_key().filter(event => {
     var app = copy surveyed
     send_event(edit app, event).1

@@ -1,0 +1,138 @@
+// Games that are started over with r, played by their keys at 80 by 24.
+import extra/term_ui as ui
+import ./app { App }
+import ./player { every_key, send_event, type_keys }
+import ./scorecard { Format }
+import ./scorecard_view { card_after }
+import ./season { season_after }
+
+const five_wells = "wynwynwynwynwy"
+
+// Types the keys in a window that's quick to draw.
+fn game_after(first: u32, format: Format, keys: Str) -> App {
+  var app = App.new(first, format)
+  _ = type_keys(edit app, keys, size: (1, 1))
+  app
+}
+
+fn screen_after(edit app: App, keys: Str) -> Text { type_keys(edit app, keys).text() }
+
+// The keys have to leave the same screen and the same game as `--valley N` or `--season N` gives.
+fn expect_new_game(edit app: App, keys: Str, first: u32, format: Format) {
+  var fresh = App.new(first, format)
+  expect type_keys(edit app, keys).runs() == type_keys(edit fresh, "").runs()
+  expect app == fresh
+}
+
+test "after a single valley's well, r gives a rematch, which the rival plays the same way" {
+  var app = App.new(7)
+  expect card_after(edit app, "dHHdwyt")[5..7] == ["Total 1508 1530", "Rival won"]
+  expect_new_game(edit app, " r", 7, :single)
+
+  for title in ["Uncertainty", "Estimate"] {
+    expect ui.highlighted_text(type_keys(edit app, "v")).contains(title)
+  }
+
+  expect card_after(edit app, "t")[2..4] == ["Purse $800 $800", "Total 0 0"]
+
+  screen = screen_after(edit app, " HHdwy")
+  expect screen.contains("Score 1558:") and screen.contains("You won!")
+  expect card_after(edit app, "t")[2..6] == [
+    "7 8.8 m 9.1 m $100 1418 9.5 m $200 1410",
+    "Purse $700 $600",
+    "Points for money 140 120",
+    "Total 1558 1530",
+  ]
+}
+
+test "after a season's fifth well, r goes back to its first village" {
+  var app = season_after(7, five_wells)
+  card = card_after(edit app, "t")
+  expect card[9] == "Total 4824 6926"
+
+  expect_new_game(edit app, " r", 7, :season)
+  screen = screen_after(edit app, "")
+  expect screen.contains("Village 1 of 5  $3000 left") and screen.ends_with("Valley 7")
+  expect send_event(edit app, :key(:char('q'), :plain)).1
+  expect card_after(edit app, "{five_wells}t") == card and app.card.villages.size == 5
+}
+
+test "a season that went on from the last number to 0 starts over where it began" {
+  var app = season_after(4_294_967_294, five_wells)
+  expect screen_after(edit app, "").ends_with("Valley 2")
+  expect_new_game(edit app, "r", 4_294_967_294, :season)
+}
+
+test "r starts over the game that I'm in, and not the one that the program began with" {
+  (began_as, keys, first, format) = each(
+    (Format.single, "wynwy", 8, Format.single),
+    (Format.single, "s{five_wells}", 7, Format.season),
+    (Format.single, "wys{five_wells}", 8, Format.season),
+    (Format.season, "{five_wells}nwy", 12, Format.single),
+    (Format.season, "{five_wells}s{five_wells}", 12, Format.season),
+  )
+  var app = game_after(7, began_as, keys)
+  expect_new_game(edit app, "r", u32(first), format)
+}
+
+test "before the first borehole or well, r puts the rig and the map back at once" {
+  format = each(Format.all)
+  var app = game_after(7, format, "Lv")
+  expect_new_game(edit app, "r", 7, format)
+}
+
+test "r only closes the instructions, the scorecard, or the question before the well or quitting" {
+  (keys, opener) = each(("L", "w"), ("Ld", "w"), ("Ld", "q"), ("Ld", "?"), ("Ld", "t"))
+  var app = game_after(7, :single, keys)
+  before = copy app
+  _ = type_keys(edit app, "{opener}r")
+  expect app == before and app.rig.column + 1 == 26
+}
+
+test "R, Alt-r, Ctrl-R and the keys that close a dialog leave a finished game on the screen" {
+  var app = App.new(7)
+  finished = screen_after(edit app, "wy")
+  expect finished.contains("Score 1082:")
+  expect screen_after(edit app, each("R", "\x1br", "\x12", "tr", "?r", "ts")) == finished
+  expect_new_game(edit app, "?s", 8, :season)
+}
+
+test "in the middle of a game, r asks first, and a second r starts over" {
+  (format, keys, what) = each(
+    (Format.single, "d", "survey"),
+    (Format.season, "d", "season"),
+    (Format.season, "wy", "season"),
+    (Format.season, "wyn", "season"),
+    (Format.season, "dwynwyv", "season"),
+    (Format.season, "wynwynwynwynd", "season"),
+  )
+  var app = game_after(7, format, keys)
+  screen = screen_after(edit app, "r")
+  expect screen.contains("Start over and abandon this {what}?")
+  expect screen.contains("r start over  any other key cancels")
+  expect_new_game(edit app, "r", 7, format)
+}
+
+test "at that question, every key but r and the terminal's own only cancels" {
+  set_time_limit(120s)
+  (surveyed, asked, fresh) = (game_after(7, :single, "d"), game_after(7, :single, "dr"), App.new(7))
+  for event in every_key() {
+    var app = copy asked
+    expect send_event(edit app, event).1 == (event is :key(:char('c'), :ctrl))
+    expect app == match event {
+      :key(:char('r'), :plain) => fresh
+      :key(:char('c' | 'z' | 'l'), :ctrl) => asked
+      else => surveyed
+    }
+  }
+}
+
+test "no single key loses a borehole that I've paid for" {
+  set_time_limit(120s)
+  before = game_after(7, :single, each("d", "dq"))
+  for event in every_key() {
+    var app = copy before
+    _ = send_event(edit app, event)
+    expect app.game == before.game
+  }
+}
