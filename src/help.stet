@@ -10,7 +10,7 @@ const keys: List<(Text, Text)> = [
   ("d, Space", "drill a test borehole"),
   ("v, Tab", "switch between estimated depth and uncertainty"),
   ("w", "dig the well, and see where the water really was"),
-  ("s, t", "start a season, or show the scorecard"),
+  ("r, s, t", "start over, start a season, or show the scorecard"),
 ]
 
 // At 80 by 24, this just leaves the header and the last line showing.

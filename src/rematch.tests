@@ -63,6 +63,12 @@ test "a season that went on from the last number to 0 starts over where it began
   expect_new_game(edit app, "r", 4_294_967_294, :season)
 }
 
+test "the bottom line offers r and is whole, even beside the longest number" {
+  var app = App.new(4_294_967_295)
+  expect screen_after(edit app, "wy").lines()[23]
+    == " Rival won  v maps  t card  n next  r again  ? help  q quit   Valley 4294967295"
+}
+
 test "r starts over the game that I'm in, and not the one that the program began with" {
   (began_as, keys, first, format) = each(
     (Format.single, "wynwy", 8, Format.single),

@@ -222,13 +222,14 @@ test "no line is cut short at 80 by 24, even with the longest number and the wid
   expect if keys == "wynwynwynwy" { app.card.lead() <= -1000 } else { true }
 }
 
-test "the key hints offer s only when it would start a season" {
+test "the key hints offer s in an untouched single valley, and r after a game's last well" {
   (format, keys, hints) = each(
     (Format.single, "", "arrows move  d drill  w dig well  s season  ? help  q quit"),
     (Format.single, "d", "arrows move  d drill  v maps  w dig  t card  ? help  q quit"),
-    (Format.single, "wy", "v maps  t card  n next  s season  ? help  q quit"),
+    (Format.single, "wy", "v maps  t card  n next  r again  ? help  q quit"),
     (Format.season, "", "arrows move  d drill  v maps  w dig  t card  ? help  q quit"),
     (Format.season, "wy", "v maps  t card  n next  ? help  q quit"),
+    (Format.season, whole_season, "v maps  t card  n next  r again  ? help  q quit"),
   )
   var app = App.new(7, format)
   expect screen_after(edit app, keys).lines()[23].contains(hints)

@@ -221,7 +221,7 @@ test "the instructions give the prices, explain the season and the rival, and fi
     "$100 in soil, $150 in gravel and $250 in rock",
     "A season is 5 villages on one purse of $3000",
     "A rival surveys every game",
-    "start a season, or show the scorecard",
+    "r, s, t       start over, start a season, or show the scorecard",
     "Press any key to play",
   ] {
     expect words.contains(expected)

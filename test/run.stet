@@ -1,5 +1,5 @@
 // Plays a single valley and then a season in the built program, PROGRAM, on an ordinary terminal
-// and on a huge one.
+// and on a huge one. Then it starts the season over, after its last well and in the middle.
 import exec
 import net
 import settings
@@ -29,8 +29,11 @@ const steps: List<(Text, Text)> = [
   ("HHHH{"dl".repeat(39)}w", "Dig the well here?"),
   ("yv", "The rival estimated"),
   ("nq", "Quit and abandon this season?"),
-  ("ywynwynwynwy", "s season"),
+  ("ywynwynwynwy", "r again"),
   ("t", "Points for money"),
+  (" r", "Village 1 of 5  $3000 left"),
+  ("HHHH{"dl".repeat(39)}wynr", "Start over and abandon this season?"),
+  ("r", "Village 1 of 5  $3000 left"),
 ]
 
 fn play(columns: tui.Dimension, rows: tui.Dimension) {
