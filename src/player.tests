@@ -21,6 +21,8 @@ pub table Press  | keys: Str {
   dig_well       | "wy"
   next_valley    | "n"
   season         | "s"
+  ask_to_restart | "r"
+  start_over     | "rr"
   scorecard      | "t"
   help           | "?"
 }

@@ -1,7 +1,7 @@
 // Games that are started over with r, played by their keys at 80 by 24.
 import extra/term_ui as ui
 import ./app { App }
-import ./player { every_key, send_event, type_keys }
+import ./player { Presses, every_key, send_event, type_keys }
 import ./scorecard { Format }
 import ./scorecard_view { card_after }
 import ./season { season_after }
@@ -141,4 +141,26 @@ test "no single key loses a borehole that I've paid for" {
     _ = send_event(edit app, event)
     expect app.game == before.game
   }
+}
+
+test "whatever was played, starting over leaves nothing of it, and the rival plays as it did" (
+  number: u32,
+  began_as: Format,
+  wells: u8,
+  presses: Presses,
+) {
+  set_time_limit(120s)
+  var app = game_after(number, began_as, "dwyn".repeat(wells % 5))
+
+  // The x closes anything that's open.
+  _ = type_keys(edit app, presses.map(press => "{press.keys}").join("") + "x", size: (1, 1))
+  earlier = copy app.card
+
+  // This finds where the game began by counting back, and not from the scorecard's rows.
+  first = app.valley_number -% u32(app.village_number() - 1)
+  expect_new_game(edit app, "rr", first, earlier.format)
+
+  _ = type_keys(edit app, "wyn".repeat(earlier.villages.size).trim_suffix("n"), size: (1, 1))
+  expect app.card.villages.map(village => (village.valley_number, village.best_site, village.rival))
+    == earlier.villages.map(village => (village.valley_number, village.best_site, village.rival))
 }

@@ -246,7 +246,9 @@ test "however a season is played, the money and the points add up, and the rival
   var app = App.new(first, :season)
   var my_money = 3000, my_points = 0, its_money = 3000, its_points = 0
   for at, presses in surveys {
-    keys = presses.filter(press => press is not :dig_well).map(press => "{press.keys}").join("")
+    // Seasons that are started over are in rematch.tests.
+    surveying = presses.filter(press => press is not :dig_well | :ask_to_restart | :start_over)
+    keys = surveying.map(press => "{press.keys}").join("")
 
     // The x closes anything that's open.
     _ = type_keys(edit app, "{if at > 0 { "n" } else { "" }}{keys}xwy", size: (1, 1))

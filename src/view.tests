@@ -6,6 +6,7 @@ import ./fixtures { sloping_valley }
 import ./grid { Grid }
 import ./player { Press, Presses, Side, every_key, send_event, type_keys }
 import ./season { season_after }
+import ./survey { Sample }
 import ./valley { Valley }
 
 fn frame_after(keys: Str, land: Valley = sloping_valley(), size: (Int, Int) = (80, 24)) -> Frame {
@@ -243,34 +244,37 @@ test "the keys and the valley's number fit side by side" {
   expect frame.text().contains("q quit") and frame.text().contains("Valley 4294967295")
 }
 
-// Returns the styled screen after each press, and the app as it's left.
+// Returns the styled screen after each press, the app as it's left, and the boreholes of every try.
 fn play(
   take app: App,
   presses: [Press],
   size: (Int, Int),
   paint: Paint,
-) -> (List<List<List<tui.Run>>>, App) {
-  var session = ui.Session.new(size)
+) -> (List<List<List<tui.Run>>>, App, List<Sample>) {
+  var session = ui.Session.new(size), drilled = List<Sample>()
   screens = presses.map(press => {
     session.send_keys(press.keys)
-    session.render((edit provider) => with ui.View = edit provider { show(edit app, paint) }).runs()
+    frame =
+      session.render((edit provider) => with ui.View = edit provider { show(edit app, paint) })
+    for borehole in app.game.boreholes { drilled.push_unique(borehole) }
+    frame.runs()
   })
 
-  (screens, app)
+  (screens, app, drilled)
 }
 
 // Water that's at the surface or as deep as can be sets off any hint that's kept for a rare depth.
 type OtherWater = upside_down | shallowest | deepest
 
 // Changes the water everywhere but at the boreholes.
-fn with_other_water(land: Valley, app: App, other: OtherWater) -> Valley {
+fn with_other_water(land: Valley, drilled: [Sample], other: OtherWater) -> Valley {
   var water = Grid.of(plot => depth.Depth(match other {
     :upside_down => depth.deepest - land.water.at(plot)
     :shallowest => 0
     :deepest => depth.deepest
   }))
 
-  for borehole in app.game.boreholes { water.set(borehole.plot, borehole.depth) }
+  for borehole in drilled { water.set(borehole.plot, borehole.depth) }
   Valley { ..land, water }
 }
 
@@ -281,8 +285,8 @@ fn expect_no_peeking(
   paint: Paint,
   other: OtherWater = :upside_down,
 ) {
-  (screens, app) = play(App.in_valley(1, land), presses, size, paint)
-  expect play(App.in_valley(1, with_other_water(land, app, other)), presses, size, paint).0
+  (screens, _, drilled) = play(App.in_valley(1, land), presses, size, paint)
+  expect play(App.in_valley(1, with_other_water(land, drilled, other)), presses, size, paint).0
     == screens
 }
 
@@ -338,8 +342,8 @@ test "no screen peeks on the tour, even if the hidden water is as shallow or as 
 test "no screen peeks in a season's later village, where the rival has already shown its hand" {
   card = season_after(7, "dHHdwyn").card
   land = valley.generate(8)
-  (screens, app) = play(App.in_valley(8, land, card), tour, (80, 24), :in_color(35))
-  other = App.in_valley(8, with_other_water(land, app, each(OtherWater.all)), card)
+  (screens, _, drilled) = play(App.in_valley(8, land, card), tour, (80, 24), :in_color(35))
+  other = App.in_valley(8, with_other_water(land, drilled, each(OtherWater.all)), card)
   expect play(other, tour, (80, 24), :in_color(35)).0 == screens
 }
 
@@ -370,15 +374,15 @@ test "nothing depends on the valley's number, but the last line, which gives it"
 
 test "no key on the keyboard says anything about water that wasn't drilled" {
   set_time_limit(120s)
-  keys = each("", "Hd", "HdL", "HdLw", "HdL?", "HdLq", "Hdldldldldldldldl")
+  keys = each("", "Hd", "HdL", "HdLw", "HdL?", "HdLq", "HdLr", "Hdldldldldldldldl")
   land = valley.generate(7)
   var surveyed = App.in_valley(7, land)
   _ = type_keys(edit surveyed, keys)
 
   // The numbers would give it away too: at the center, valley 75 has 6.1 m and valley 49 has 62.4
   // m.
-  var shallow = App.in_valley(75, with_other_water(land, surveyed, :shallowest))
-  var deep = App.in_valley(49, with_other_water(land, surveyed, :deepest))
+  var shallow = App.in_valley(75, with_other_water(land, surveyed.game.boreholes, :shallowest))
+  var deep = App.in_valley(49, with_other_water(land, surveyed.game.boreholes, :deepest))
   _ = type_keys(edit shallow, keys)
   _ = type_keys(edit deep, keys)
 
@@ -404,7 +408,7 @@ test "any keys work in a window of any size, and the size doesn't change the gam
   support: colors.ColorSupport,
 ) {
   fresh = App.new(number)
-  (_, app) = play(fresh, presses, (width, height), palette.paint_for(support))
+  (_, app, _) = play(fresh, presses, (width, height), palette.paint_for(support))
   expect app == play(fresh, presses, (10, 5), :in_shades).1
 }
 
