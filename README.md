@@ -17,6 +17,7 @@ It fills any terminal, and looks best at 80 by 24 or more, in 24-bit color.
 | `w`, then `y` | Dig the well, which ends the survey |
 | `n` | After the well, go on to the season's next village, or else to the next valley alone |
 | `s` | Start a season: here, in a single valley with no borehole or well, or in the next valley after a game's last well |
+| `r` | Start the game over: the same valley, or a season from its first village. Between a game's first borehole or well and its last well, it asks first, and takes a second `r` |
 | `t` | Show the scorecard |
 | `?` | Show the instructions |
 | `q` | Quit. Between a game's first borehole or well and its last well, it asks first, and takes a second `q` |
@@ -58,17 +59,19 @@ Each proof covers the calls that return. None says that the program can't panic.
 - Each borehole and its well are chosen by a function that's given only the ground, the readings that it had by then, its money and the number of villages left.
 - Its survey depends only on the valley, its own purse and the villages left, so nothing that you do changes it. It doesn't exist until your well there is dug.
 
-**The steps** (src/app.stet). Which key takes which step is only tested.
+**The steps** (src/app.stet). Apart from `r`, which key takes which step is only tested.
 - Boreholes and the well go under the rig, and the well is dug only in answer to its question. The true map appears then, and neither it nor the rival's can be chosen before.
 - The next valley starts only after the well, with no boreholes. It has the season's purse if villages remain, and otherwise is a single valley with $800.
 - A season starts with $3000 and no boreholes, in a single valley that has no borehole or well, or in the next valley after a game's last well. At any other time it's refused, and nothing is lost.
-- Apart from those two steps, none changes the valley, and only drilling and digging change the game.
-- Apart from those two, only moving moves the rig, and only switching and digging change which map is shown. Where the rig moves to, and which map comes next, are only tested.
+- Starting over gives the game that `--valley N` or `--season N` does, where N is the valley in which this game began. It has the same ground and water, full purses, no points and an empty scorecard, so the rival plays it the same way.
+- Apart from those three steps, none changes the valley, and only drilling and digging change the game.
+- Apart from those three, only moving moves the rig, and only switching and digging change which map is shown. Where the rig moves to, and which map comes next, are only tested.
 
-**Quitting** (`press` in src/keys.stet). Ctrl-C is the terminal library's, and is only tested.
-- Once you've spent money, and until the well is dug, no key loses a borehole or changes the valley. In a single valley, none quits then unless the status line was asking "Quit and abandon this survey?".
-- From a season's first borehole or well until its fifth well, no key loses a finished village or leaves the season, and none quits unless the status line was asking "Quit and abandon this season?".
-- Only a plain `q` quits or brings up those questions. A key that cancels one leaves the game, the rig and the chosen map as they were. Which keys cancel, and that `q` does quit when it should, are only tested.
+**Quitting and starting over** (`press` in src/keys.stet). Ctrl-C is the terminal library's, and is only tested.
+- Once you've spent money, and until the well is dug, no key loses a borehole or changes the valley, except `r` while the status line asks "Start over and abandon this survey?" or "…this season?". In a single valley, none quits then unless the status line was asking "Quit and abandon this survey?".
+- From a season's first borehole or well until its fifth well, no key loses a finished village or leaves the season, except `r` at that question, and none quits unless the status line was asking "Quit and abandon this season?".
+- Only a plain `r` starts over. It always does at its own question, or on the map before a game's first borehole or well or after its last well, and at no other time.
+- Only a plain `q` quits or asks whether to. A key that cancels either kind of question leaves the game, the rig and the chosen map as they were. Which keys cancel, that `r` brings up its question, and that `q` does quit when it should, are only tested.
 
 **No peeking** (`no_key_peeks` in src/keys.stet, and `show` and `nothing_shown_peeks` in src/view.stet)
 - Take two games with the same ground and scorecard, and any water. They start alike, and any key keeps them alike, until it digs the well in both, or pays for a borehole that finds different water in each. It quits both or neither. That covers keys and steps that are added later.
@@ -88,11 +91,11 @@ Each proof covers the calls that return. None says that the program can't panic.
 Each valley's water is checked for smoothness before play, and is made again if it's too steep or bends too sharply. It's proved that no valley skips the check, and that in one that passes, no step along a row or a column is more than 8 m, or differs from the next by more than 2.5 m. That the retries come to an end is only tested.
 
 ## What's only tested
-- Whole screens don't peek. Games are replayed with different water under every undrilled plot, at many window sizes and with every kind of color, and each screen before the well has to be identical. So does the screen after each key of a US keyboard, with any modifiers, at seven points in a game. A season's second village is replayed too.
+- Whole screens don't peek. Games are replayed with different water under every undrilled plot, at many window sizes and with every kind of color, and each screen before the well has to be identical. So does the screen after each key of a US keyboard, with any modifiers, at eight points in a game. A season's second village is replayed too.
 - Each cell of each map has the color that the legend gives to its number, and the status line gives the same numbers and the price that's charged. With 16, 256 or 24-bit colors, each color of a scale stands for one unbroken range.
 - Each number on the map reads as the depth at its own mark, even in a crowd, and no window's edge cuts a number into another.
 - In the middle of a survey, or between a season's villages, no single key of a US keyboard quits but Ctrl-C.
-- Of all the keys, only `d` and Space drill, only `y` at the well's question digs, and only `n` or `s` after a well goes on to another valley.
+- Of all the keys, only `d` and Space drill, only `y` at the well's question digs, and only `n` or `s` after a well goes on to another valley, while only `r` goes back to an earlier one.
 - Over 1,000 valleys, the ground fits its own water and best site no better than it fits another valley's.
 - Over 4,000 valleys, each kind of ground has its usual share of every plot and of the best sites, to within 3 points. Over 2,000, the water's average depths under the three kinds are within 1 m.
 - The shares of soil, gravel and rock, that they lie in patches, and how shallow and how deep the water gets.
@@ -100,4 +103,4 @@ Each valley's water is checked for smoothness before play, and is made again if 
 - A simulated player who uses the maps beats one who drills at random in at least three valleys out of four. On average, it does better with six boreholes than with three or with all that it can afford.
 - The rival's wells average within 5 m of the best site, over valleys 0 to 499 singly and as 100 seasons. Changing the water where it neither drilled nor dug changes none of its choices.
 - The instructions, the scorecard and the key hints are whole at 80 by 24, and the scorecard is at 60 columns too.
-- Drawing and keys, at many window sizes, and a single valley and a whole season in the built program.
+- Drawing and keys, at many window sizes, and a single valley, a whole season and starting it over in the built program.

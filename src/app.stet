@@ -4,7 +4,7 @@ import ./game { Game, Refusal }
 import ./grid { Direction, Grid, Plot }
 import ./palette { Scale }
 import ./referee
-import ./scorecard { Format, Scorecard }
+import ./scorecard { Format, Scorecard, Surveyor }
 import ./survey { Estimate, Sample }
 import ./valley { Valley }
 
@@ -70,6 +70,10 @@ pub type App {
   claim every method except [dig_well, start_next_valley, start_season, start_over] {
     @card == old @card and @rival == old @rival
   }
+  // Only a step that may begin another game changes where `start_over` goes back to.
+  claim every method except [start_next_valley, start_season] {
+    @first_valley() == (old self).first_valley() and @card.format == old @card.format
+  }
   // The rig stays where the player put it, and the map that they chose stays up.
   claim every method except [move_rig, start_next_valley, start_season, start_over] {
     @rig == old @rig
@@ -104,6 +108,11 @@ pub spec fn App.is_at_start_of(self, number: u32, card: Scorecard) -> Bool {
     and @layer is :estimate
     and @notice is none
     and @prompt is none
+}
+
+// The number of the valley in which this game began.
+pub spec fn App.first_valley(self) -> u32 {
+  @card.villages.first()?.valley_number else @valley_number
 }
 
 // At any point in a game, what each surveyor has spent and has left make up the starting purse.
@@ -270,6 +279,8 @@ pub fn App.start_next_valley(edit self) {
     self == old self
   }
 
+  claim if not (old @card).is_finished() { @first_valley() == (old self).first_valley() }
+
   if not @is_over() { return }
   number = @valley_number +% 1
   card = if @card.is_finished() { Scorecard.new(:single) } else { @card }
@@ -301,6 +312,20 @@ pub fn App.start_season(edit self) {
 
 // Goes back to the start of this game, which for a season is its first village.
 pub fn App.start_over(edit self) {
+  spec first = (old self).first_valley()
+  claim @is_at_start_of(first, Scorecard.new(old @card.format))
+  claim if App.new(first, old @card.format) returns fresh {
+    if (old @game).land() == valley.generate(old @valley_number) { self == fresh }
+  }
+
+  // The ground and the water are as they were, and nothing of the earlier try counts.
+  claim @game.land()
+    == if (old self).village_number() == 1 { (old @game).land() } else { valley.generate(first) }
+  claim every who: Surveyor {
+    @card.score(who).total() == 0
+      and @card.purse(who) == if @card.format is :season { 3000 } else { 800 }
+  }
+
   self = if @village_number() == 1 {
     @new_game_here(@card.format)
   } else {

@@ -2,6 +2,7 @@
 import extra/tui { Key, Mods }
 import ./app { App, Prompt }
 import ./grid { Direction }
+import ./scorecard { Scorecard }
 import ./status
 
 // How many plots the rig moves while Shift is held.
@@ -28,7 +29,15 @@ pub fn press(edit app: App, key: Key, mods: Mods) -> Response uses nothing {
     status.line(old app) == "Quit and abandon this survey?"
   }
 
-  claim if is_paid_for {
+  spec is_r = key is :char('r') and mods is :plain
+  spec warning = if is_season {
+    "Start over and abandon this season?"
+  } else {
+    "Start over and abandon this survey?"
+  }
+
+  spec agrees_to_start_over = is_r and status.line(old app) == warning
+  claim if is_paid_for and not agrees_to_start_over {
     app.valley_number == (old app).valley_number
       and every borehole in (old app).game.boreholes { app.game.boreholes.has(borehole) }
   }
@@ -40,7 +49,7 @@ pub fn press(edit app: App, key: Key, mods: Mods) -> Response uses nothing {
     status.line(old app) == "Quit and abandon this season?"
   }
 
-  claim if is_mid_season {
+  claim if is_mid_season and not agrees_to_start_over {
     app.card.format is :season
       and app.card.villages.size >= finished.size
       and app.card.villages[..finished.size] == finished
@@ -52,8 +61,17 @@ pub fn press(edit app: App, key: Key, mods: Mods) -> Response uses nothing {
     result is not :quit and (app.prompt is not some(:confirm_quit) or result is :passed_on)
   }
 
+  // Only a plain r starts over. It does so at its own question, or if there's nothing to lose.
+  spec is_asked = (old app).prompt is some(:confirm_start_over)
+  spec is_free = (old app).prompt is none and not (is_paid_for or is_mid_season)
+  claim (App.start_over called) == (is_r and (is_asked or is_free))
+  claim if is_r and (is_asked or is_free) {
+    app.is_at_start_of((old app).first_valley(), Scorecard.new((old app).card.format))
+  }
+
   claim if result is :passed_on { app == old app }
-  claim if (old app).prompt is some(:confirm_quit) and result is :handled {
+  spec is_canceled = (old app).prompt is some(:confirm_quit) or (is_asked and not is_r)
+  claim if is_canceled and result is :handled {
     app.prompt is none
       and (app.game, app.rig, app.layer, app.notice)
         == old (app.game, app.rig, app.layer, app.notice)
