@@ -18,9 +18,10 @@ I saw each of these. None breaks a rule in SPEC.md, README.md or NOTES.md, beyon
 4. **A narrow window can hide the rival's total.** At 58 columns, the scorecard cuts it short. At 50, `--valley 7` and `wyt` show only "…" for it, and no key shows more. It's whole at the promised 60.
 
 ### What's called proved
-In a copy, I made these five slips together, and `stet prove` still passed. I didn't run the tests on them. The committed program has none of them, and README.md now says where those proofs stop.
+In a copy, I made these slips, and `stet prove` still passed. I didn't run the tests on them. The committed program has none of them, and README.md now says where those proofs stop.
 - The header shows the wrong score.
 - A refusal is worded with the wrong reason.
 - `--season N` starts in the wrong valley.
 - Saying no to the well's question switches the map.
 - Between a season's villages, a new key tells whether the next valley's water is deep under the rig.
+- From a season's second village on, a new key makes the valley again from the scorecard's last row, and tells whether the water under the rig is deep, for free.
