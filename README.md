@@ -40,7 +40,7 @@ It has a purse as large as yours, and the same prices, rules, scoring and krigin
 Over valleys 0 to 499, its wells average 2.4 m deeper than the best site, both singly and in seasons.
 
 ## What's proved
-Each proof covers the calls that return. None says that the program can't panic.
+Each proof covers the calls that return. None says that the program can't panic. The proofs are about the game's state and the numbers behind the screen. Reading `--valley` and `--season` is only tested, and so is the screen's text, such as the score in the header or the words of a refusal, unless it's quoted below.
 
 **The rules** (src/game.stet)
 - Drilling and digging never move the water or the rock. Boreholes and the well read the same water that's revealed, and the outcome that reveals it is given only once the well is dug. No plot is shallower than the best site.
@@ -49,34 +49,37 @@ Each proof covers the calls that return. None says that the program can't panic.
 - You can always dig one well in a valley, anywhere, and never a second.
 - The score is as given above. With the same money, a shallower well scores more. With the same well, more money scores more.
 
-**The season and the scorecard** (src/scorecard.stet, src/app.stet). Laying out the scorecard, and the words for who's ahead before the last well, are only tested.
+**The season and the scorecard** (src/scorecard.stet, src/app.stet)
 - For you and for the rival, the money spent and the money left always add up to $800, or $3000 in a season.
 - Each well adds one row, with that valley's number and best site, both wells' true depths, and what each of you paid for boreholes there. Within a game, nothing else changes the scorecard.
-- Each well scores for its depth, and money scores only after a single valley's well or a season's fifth. A single valley's score is the same on the scorecard as in the header. The higher total is said to have won, and equal totals are a tie.
+- Each well scores for its depth, and money scores only after a single valley's well or a season's fifth. A single valley's total is its score by the rules above.
+- After the last well, the verdict is "You won!" if your total is higher, "Rival won" if it's lower, and otherwise "A tie".
 
 **The rival** (src/referee.stet, and `App.dig_well`). How well it plays is only tested.
 - It plays under the rules above, in the same valley as you, and asks only for boreholes that it can pay for and hasn't drilled.
 - Each borehole and its well are chosen by a function that's given only the ground, the readings that it had by then, its money and the number of villages left.
 - Its survey depends only on the valley, its own purse and the villages left, so nothing that you do changes it. It doesn't exist until your well there is dug.
 
-**The steps** (src/app.stet). Apart from `r`, which key takes which step is only tested.
+**What you can do** (src/app.stet). Apart from `r`, which key does what is only tested.
 - Boreholes and the well go under the rig, and the well is dug only in answer to its question. The true map appears then, and neither it nor the rival's can be chosen before.
 - The next valley starts only after the well, with no boreholes. It has the season's purse if villages remain, and otherwise is a single valley with $800.
 - A season starts with $3000 and no boreholes, in a single valley that has no borehole or well, or in the next valley after a game's last well. At any other time it's refused, and nothing is lost.
-- Starting over gives the game that `--valley N` or `--season N` does, where N is the valley in which this game began. It has the same ground and water, full purses, no points and an empty scorecard, so the rival plays it the same way.
-- Apart from those three steps, none changes the valley, and only drilling and digging change the game.
-- Apart from those three, only moving moves the rig, and only switching and digging change which map is shown. Where the rig moves to, and which map comes next, are only tested.
+- Starting over gives a new game of the same kind, in the valley where this one began. It has the same ground and water, full purses, no points and an empty scorecard, so the rival plays it the same way.
+- Only going on to the next valley, starting a season and starting over can change the valley.
+- Apart from those three, only drilling and digging change your money, boreholes or well, only moving moves the rig, and only switching maps and digging change which map is shown. Where the rig moves to, and which map comes next, are only tested.
 
 **Quitting and starting over** (`press` in src/keys.stet). Ctrl-C is the terminal library's, and is only tested.
-- Once you've spent money, and until the well is dug, no key loses a borehole or changes the valley, except `r` while the status line asks "Start over and abandon this survey?" or "…this season?". In a single valley, none quits then unless the status line was asking "Quit and abandon this survey?".
-- From a season's first borehole or well until its fifth well, no key loses a finished village or leaves the season, except `r` at that question, and none quits unless the status line was asking "Quit and abandon this season?".
-- Only a plain `r` starts over. It always does at its own question, or on the map before a game's first borehole or well or after its last well, and at no other time.
-- Only a plain `q` quits or asks whether to. A key that cancels either kind of question leaves the game, the rig and the chosen map as they were. Which keys cancel, that `r` brings up its question, and that `q` does quit when it should, are only tested.
+- From a valley's first borehole until its well, no key loses a borehole, changes the valley or quits. From a season's first borehole or well until its fifth well, no key loses a finished village, leaves the season or quits.
+- The only exceptions are `q` while the status line asks "Quit and abandon this survey?", and `r` while it asks "Start over and abandon this survey?". In a season, both questions end in "this season?".
+- Only a plain `r` starts over. It always does so at its own question. Otherwise it does so just when no question or dialog is open, and the game either has no borehole or well yet, or is finished. That `r` brings up its question is only tested.
+- Only a plain `q` quits or asks whether to. That it does so when it should is only tested.
+- Canceling the question before quitting or starting over leaves the game, the rig and the chosen map as they were. Which keys cancel, and canceling the well's question, are only tested.
 
 **No peeking** (`no_key_peeks` in src/keys.stet, and `show` and `nothing_shown_peeks` in src/view.stet)
-- Take two games with the same ground and scorecard, and any water. They start alike, and any key keeps them alike, until it digs the well in both, or pays for a borehole that finds different water in each. It quits both or neither. That covers keys and steps that are added later.
-- The view hands over each key as it was typed, and doesn't itself change the game or quit.
-- While they're alike, they have the same numbers behind both maps, and the same marks, tabs, money, scorecard, status line and key hints. The code that draws never drills, digs or makes a valley, even on a copy, and the code that takes keys never draws.
+- During a survey, no key reads this game's hidden water, except by paying for a borehole or digging the well. Take two games with the same ground and scorecard, and any water. They start alike, and any key keeps them alike, until it digs the well in both, or pays for a borehole that finds different water in each. It quits both or neither. That covers keys that are added later.
+- While the two games are alike, they have the same numbers behind both maps, and the same marks, tabs, money, scorecard, status line and key hints.
+- The view hands over each key as it was typed, and doesn't itself change the game or quit. The code that draws never drills, digs or makes a valley, even on a copy, and the code that takes keys never draws.
+- The proof doesn't rule out a key that looks ahead to the next valley after your well, or one that makes a season's valley again from the numbers on the scorecard. No key does either today.
 - The proof lists the parts of the screen by name, so a new one has to be added to it. It stops before `draw`, `header` and `footer`, which put the parts together and are only tested.
 
 **The maps** (src/survey.stet, src/survey_certainty.stet, and `shading_for` in src/view.stet)
