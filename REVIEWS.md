@@ -25,3 +25,24 @@ In a copy, I made these slips, and `stet prove` still passed. I didn't run the t
 - Saying no to the well's question switches the map.
 - Between a season's villages, a new key tells whether the next valley's water is deep under the rig.
 - From a season's second village on, a new key makes the valley again from the scorecard's last row, and tells whether the water under the rig is deep, for free.
+
+## 2027-01-06, second review, at 38155ea
+**No bug found.** The code is the same as above, so I looked where that review didn't.
+
+### What I tried
+- **The maps as a terminal gets them.** I played 60 surveys in the built program, at five sizes from 40 by 24 to 120 by 64, with 16, 256 and 24-bit colors. On 1,896 screens of all four maps, each cell without a symbol had the legend's color for the true depth, or for a separate model's estimate or ±. Each number stood by a mark of that depth, and Ctrl-L showed no stale cell.
+- **The rival's method.** A separate model of README.md's five steps chose the same boreholes and well in 3,000 surveys: valleys 50,000 to 50,999, with three purses.
+- **Care and luck in seasons.** The rival's method won at least 394 of 400 seasons against each of three players: one digs at the center, and two dig at the best of three or six random boreholes.
+- **The ± when boreholes aren't at random,** in the model. The truth is within it 70% to 83% of the time for a player who follows the maps, and 56% to 71% for boreholes in a line or a huddle.
+- **One village as a hint for the next.** Over 4,000 valleys, neither the water nor the ground is correlated with the water of the next four, beyond the shape that all valleys share.
+- **The terminal.** SIGTERM, SIGINT, SIGHUP and SIGQUIT at the well's question each put it back, and closing it ends the program. Also seven settings of TERM, other terminals' codes for arrows and the keypad, codes that arrive in two pieces, and reopening a scrolled scorecard.
+- **The ticket's cases** with numbered valleys, in the built program. Also 200 seasons in one run, which ended at 5 MB of memory.
+
+### For the owner to decide
+I saw each of these, and count none as a bug. The four above are still open.
+1. **One `n` too many wipes a season's result.** Each of the first four villages ends with `wyn`, so the fifth invites it too. In `--season 7`, `wyn` five times gives valley 12 alone, with no question. The scorecard is gone, and `r` now restarts valley 12, not the season. The tickets ask for that. Should it ask, or should `t` keep the last card?
+2. **Under 24 rows, the map can show the rig on a borehole when it isn't.** At 80 by 23, which is what tmux's status bar leaves of 80 by 24, `--valley 7` shows `[●]` and 33.9 after `d`, and still does after `k`. `wy` then digs at 21,10, and finds 34.8 m. The status line is right throughout. NOTES.md says that marks can share a cell, but not that the rig can seem to stand on one.
+3. **README.md says that the best site is "seldom" in the five plots along the edge.** It's there in 1,234 of valleys 50,000 to 53,999, or 31%, though that strip is 62% of the land. A player who takes the hint passes over it in nearly one valley in three.
+4. **The rival sometimes walks away from a good reading.** In `--valley 51931`, `wyv` shows that it struck 11.7 m and then dug a well of 31.1 m. Its well is over a meter deeper than its own best borehole in 9% of those 4,000 valleys. That's its stated method, which gains 0.3 m on average.
+5. **The estimate can promise water that no valley has.** In `--valley 53695`, drill 9,12, 33,11, 18,6 and 6,15. Plot 1,20 then reads "0.0 m ± 11.1 m", and a well there is 50.2 m deep. NOTES.md allows an estimate of 0 m, but the instructions don't say that water is never shallower than 4 m.
+6. **An undrilled plot can read "± 0.0 m", and be wrong.** In `--season 50289`, drill the 24 plots around 21,11, and then that one: "Water at 15.9 m, where the map said 16.0 m ± 0.0 m." Over 300 valleys, that ring was never more than 0.1 m out.
