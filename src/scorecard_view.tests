@@ -44,6 +44,12 @@ test "after a single valley's well, it adds the points for money" {
   ]
 }
 
+test "in valley 8, the rival doesn't chase an estimate that's shallower than any water" {
+  var app = App.new(8)
+  card = card_after(edit app, "wyt")
+  expect card[2] == "8 7.0 m 52.4 m $0 552 7.0 m $600 1460" and card[5] == "Total 712 1500"
+}
+
 test "after a season's fifth well, it has five rows and the points for money" {
   var app = season_after(7, whole_season)
   expect card_after(edit app, "t")[2..11] == [

@@ -57,6 +57,24 @@ test "a reading is the best yet only if it's shallower than all of the others" {
   expect not frame_after("dld", level).text().contains("best yet")
 }
 
+test "an estimate that follows a steep trend stops at 4.0 m, and one that's deeper stays" {
+  var app = App.new(53_695)
+  _ = type_keys(edit app, "HHhhjdLLLLllllkdHHHKdHHhhJjjjjd")
+  (keys, plot, guess) = each(
+    ("HJ", "1,20", "4.0 m ± 11.1 m"),
+    ("hj", "5,16", "4.0 m ± 1.8 m"),
+    ("j", "6,16", "5.3 m ± 1.7 m"),
+  )
+  line = "{type_keys(edit app, keys).text().lines()[22]}"
+  expect line.starts_with(" Plot {plot}:") and line.ends_with("Estimated depth {guess}.")
+}
+
+test "an estimate stops at 76.0 m, on the status line, at the well's question and after it" {
+  var app = App.new(175)
+  expect type_keys(edit app, "dldH").text().contains("Plot 17,11:")
+  expect type_keys(edit app, each("", "w", "d", "wylh")).text().contains(" 76.0 m ± 4.8 m.")
+}
+
 test "a refusal says why, and costs nothing" {
   expect screen_after("dd").contains("already drilled") and screen_after("dd").contains("$700 left")
   expect screen_after("KKdldldld").contains("It costs $250 to drill here, and you have $50.")
