@@ -2,10 +2,11 @@
 // player sees.
 
 pub const per_meter = 10
-pub const deepest = 80 * per_meter
+pub const shallowest = 4 * per_meter
+pub const deepest = 76 * per_meter
 
-// How far the water lies below the surface.
-pub type Depth = Int where 0 <= it <= deepest
+// How far the water lies below the surface, or is estimated to.
+pub type Depth = Int where shallowest <= it <= deepest
 
 pub fn in_meters(decimeters: Size) -> Text { "{decimeters / per_meter}.{decimeters % per_meter}" }
 

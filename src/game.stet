@@ -6,6 +6,7 @@ import ./valley { Ground, Valley }
 
 pub const budget = 800
 pub const season_budget = 3000
+pub const zero_points_depth = 80 * depth.per_meter
 pub const points_per_meter = 20
 pub const dollars_per_point = 5
 
@@ -139,7 +140,7 @@ pub fn score(well_depth: Depth, money: Dollars) -> Score {
 }
 
 pub fn points_for_depth(well_depth: Depth) -> Size {
-  (depth.deepest - well_depth) * points_per_meter / depth.per_meter
+  (zero_points_depth - well_depth) * points_per_meter / depth.per_meter
 }
 
 pub fn points_for_money(money: Dollars) -> Size { money / dollars_per_point }

@@ -26,7 +26,7 @@ pub fn show() {
     )
     ui.text(
       "You score {game.points_per_meter} for each meter that the well is shallower than "
-        + "{depth.deepest / depth.per_meter} m, and 1 for each ${game.dollars_per_point} left. "
+        + "{game.zero_points_depth / depth.per_meter} m, and 1 for each ${game.dollars_per_point} left. "
         + "A season is {Format.season.villages} villages on one purse of ${Format.season.purse}, "
         + "and its money scores only after the last well."
     )

@@ -58,12 +58,14 @@ fn cell_over(plot: Plot, frame: Frame) -> Cell {
   ((2 * plot.column + 1) * frame.columns / 80, (2 * plot.row + 1) * (frame.rows - 4) / 40)
 }
 
-// Each plot has a depth of its own, so a number says which plot it came from.
+// A number says which plot it came from. There are more plots than depths, but two plots share one
+// only if they're 18 rows apart.
 fn numbered_valley(best_site: Plot) -> Valley {
   Valley {
     ground: Grid.of(_ => Ground.soil),
     water: Grid.of(plot => {
-      Depth((plot.column - best_site.column + 40 * (plot.row - best_site.row)).floor_mod(800))
+      offset = plot.column - best_site.column + 40 * (plot.row - best_site.row)
+      Depth(if offset == 0 { 40 } else { 41 + (offset - 1).floor_mod(720) })
     }),
   }
 }
@@ -87,11 +89,11 @@ fn expect_true_marks(land: Valley, app: App, frame: Frame) {
 
   var labeled = Set<Cell>()
   for label in shown.labels {
-    plot = sites.keys().first_where(site => land.water.at(site) == label.reading)
-      else panic("no site has this depth")
-    cell = cell_over(plot, frame)
-    expect shown.owners_of(label) == [cell] and shown.symbols[cell] == sites[plot]
-    expect labeled.add(cell)
+    [cell] = shown.owners_of(label) else panic("a number belongs to just one mark")
+    plot = sites.keys().first_where(
+      site => cell_over(site, frame) == cell and land.water.at(site) == label.reading
+    ) else panic("no site in that mark's cell has this depth")
+    expect shown.symbols[cell] == sites[plot] and labeled.add(cell)
 
     // The status line is about the plot under the rig, so the map has to agree with it.
     expect if sites.has(app.rig) and cell == cell_over(app.rig, frame) {

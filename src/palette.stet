@@ -1,7 +1,6 @@
 // The colors of the map.
 import colors { ColorSupport }
 import extra/tui { Color, Style }
-import ./depth
 import ./valley { Ground }
 
 pub data Rgb { red: u8, green: u8, blue: u8 }
@@ -52,7 +51,7 @@ pub type Band = Int where 0 <= it < band_count
 
 // A scale runs from 0 to `top` decimeters. It's the same all game, so a color keeps its meaning.
 pub table Scale | top: Int {
-  depth         | depth.deepest
+  depth         | 800
   uncertainty   | 320
 }
 

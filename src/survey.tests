@@ -62,7 +62,7 @@ fn solve(take equations: List<List<F64>>) -> List<F64> {
 fn expect_textbook_answer(samples: [Sample], plot: Plot) {
   (mean, variance) = textbook_kriging(samples, plot)
   found = estimates_from(samples).at(plot)
-  expect (F64(found.depth) - mean.clamp(0.0, 800.0)).abs() <= 0.501
+  expect (F64(found.depth) - mean.clamp(40.0, 760.0)).abs() <= 0.501
   expect (F64(found.uncertainty) - variance.abs().sqrt()).abs() <= 0.501
 }
 
@@ -101,7 +101,8 @@ test "the surface meets every reading by itself, so there's no spike at a boreho
 
 test "boreholes that are side by side and disagree wildly don't upset the arithmetic" {
   (count, width) = each((12, 1), (12, 3), (12, 12), (30, 2), (30, 5), (30, 6), (30, 30))
-  samples = List.filled_by(count, i => sample_at(i % width, i / width, i % 2 * depth.deepest))
+  samples =
+    List.filled_by(count, i => sample_at(i % width, i / width, if i % 2 == 0 { 40 } else { 760 }))
   expect_surface_meets_readings(samples)
   expect_textbook_answer(samples, each(grid.center, Plot { column: 3, row: 1 }))
 }

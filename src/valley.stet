@@ -94,7 +94,7 @@ fn propose_water(edit rng: Rng) -> Grid<Depth> {
   Grid.of(plot => {
     meters = deepest + (shallowest - deepest) * (level.at(plot) - low) / (high - low)
     decimeters = (meters * F64(depth.per_meter)).round()
-    decimeters.to_int(0, depth.deepest) else panic("the water table isn't flat")
+    decimeters.to_int(depth.shallowest, depth.deepest) else panic("the water table isn't flat")
   })
 }
 

@@ -33,7 +33,7 @@ test "the water is smooth, and is shallow in some places and deep in others" (nu
 }
 
 test "a cliff or a spike in the water isn't smooth" {
-  expect is_smooth(Grid.of(plot => Depth(20 * plot.column)))
+  expect is_smooth(Grid.of(plot => Depth(40 + 20 * min(plot.column, 36))))
   expect not is_smooth(Grid.of(plot => Depth(if plot.row < 19 { 100 } else { 200 })))
   expect not is_smooth(Grid.of(plot => Depth(if plot == grid.center { 120 } else { 100 })))
 }

@@ -281,14 +281,14 @@ fn play(
   (screens, app, drilled)
 }
 
-// Water that's at the surface or as deep as can be sets off any hint that's kept for a rare depth.
+// Water that's as shallow or as deep as can be sets off any hint that's kept for a rare depth.
 type OtherWater = upside_down | shallowest | deepest
 
 // Changes the water everywhere but at the boreholes.
 fn with_other_water(land: Valley, drilled: [Sample], other: OtherWater) -> Valley {
   var water = Grid.of(plot => depth.Depth(match other {
-    :upside_down => depth.deepest - land.water.at(plot)
-    :shallowest => 0
+    :upside_down => depth.shallowest + depth.deepest - land.water.at(plot)
+    :shallowest => depth.shallowest
     :deepest => depth.deepest
   }))
 
