@@ -5,7 +5,7 @@
 
 ## Rules that must always hold
 1. The maps never peek. Until I dig a valley's well, all that I see of its water comes from my own boreholes, and no key tells me anything about water that I haven't drilled. Nothing of the rival's work there shows until then, not even its purse.
-2. At every borehole, the estimate is exactly what I measured there, and so is the number beside it.
+2. Every estimate is a depth that water can have. At every borehole, it's exactly what I measured there, and so is the number beside it.
 3. Each borehole makes the map more certain around it, and less certain nowhere.
 4. The water lies in smooth shapes, and nothing that I do moves it. Boreholes and the well find the same water that's revealed at the end.
 5. I pay the price shown, once for each borehole, and more on rock. I can't overspend, and I can always dig my one well in each village.
@@ -23,7 +23,7 @@
 - The valley is 40 by 20 plots in any window, so resizing never changes a game. Moving the rig is free.
 - The shallowest water in a valley is 4 to 12 m down, and the deepest 62 to 76 m. It changes by at most 8 m from one plot to the next.
 - Every valley is 55% soil, 25% gravel and 20% rock, in patches. Each kind is as likely at one plot as at any other.
-- Readings are exact, to the tenth of a meter that's shown. An estimate that follows a steep trend stops at 0 m or 80 m.
+- Readings are exact, to the tenth of a meter that's shown. An estimate that follows a steep trend stops at 4.0 m or 76.0 m, for the rival too, and keeps its ±.
 - The well is already paid for, on any ground. Rock only makes boreholes cost more.
 - There's no estimate before the first borehole, and the map shows the bare ground.
 - Running out of money doesn't end the game, or the season. The player still chooses where to dig.

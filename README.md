@@ -26,7 +26,7 @@ You score 20 for each meter that the well is shallower than 80 m, and 1 for each
 
 A season is five valleys in a row, on one purse of $3000. Each well scores for its depth, and the money scores once, after the fifth.
 
-The estimates come from ordinary kriging (src/survey.stet), and the ± is one standard deviation.
+The estimates come from ordinary kriging (src/survey.stet), and the ± is one standard deviation. Water always lies 4 to 76 m down, so an estimate that follows a steep trend stops there.
 
 ## The rival
 It has a purse as large as yours, and the same prices, rules, scoring and kriging. It uses no random numbers, and goes only by the ground, its own readings, its money and how many villages remain (src/rival.stet).
@@ -37,7 +37,7 @@ It has a purse as large as yours, and the same prices, rules, scoring and krigin
 4. It stops once it has a reading of 12 m or less, has no hope of beating its best reading by a meter, or can't pay.
 5. It digs where the estimate plus half the ± is least.
 
-Over valleys 0 to 499, its wells average 2.4 m deeper than the best site, both singly and in seasons.
+Over valleys 0 to 499, its wells average 2.3 m deeper than the best site, both singly and in seasons.
 
 ## What's proved
 Each proof covers the calls that return. None says that the program can't panic. The proofs are about the game's state and the numbers behind the screen. Reading `--valley` and `--season` is only tested, and so is the screen's text, such as the score in the header or the words of a refusal, unless it's quoted below.
@@ -93,6 +93,8 @@ Each proof covers the calls that return. None says that the program can't panic.
 ## What's checked as it runs
 Each valley's water is checked for smoothness before play, and is made again if it's too steep or bends too sharply. It's proved that no valley skips the check, and that in one that passes, no step along a row or a column is more than 8 m, or differs from the next by more than 2.5 m. That the retries come to an end is only tested.
 
+Every depth, whether true or estimated, has a type that holds only 4.0 to 76.0 m (src/depth.stet). A valley's water is checked against that as it's made.
+
 ## What's only tested
 - Whole screens don't peek. Games are replayed with different water under every undrilled plot, at many window sizes and with every kind of color, and each screen before the well has to be identical. So does the screen after each key of a US keyboard, with any modifiers, at eight points in a game. A season's second village is replayed too.
 - Each cell of each map has the color that the legend gives to its number, and the status line gives the same numbers and the price that's charged. With 16, 256 or 24-bit colors, each color of a scale stands for one unbroken range.
@@ -102,7 +104,7 @@ Each valley's water is checked for smoothness before play, and is made again if 
 - Over 1,000 valleys, the ground fits its own water and best site no better than it fits another valley's.
 - Over 4,000 valleys, each kind of ground has its usual share of every plot and of the best sites, to within 3 points. Over 2,000, the water's average depths under the three kinds are within 1 m.
 - The shares of soil, gravel and rock, that they lie in patches, and how shallow and how deep the water gets.
-- The estimates match the textbook's kriging equations, and with boreholes at random, the truth is within the ± about two times in three.
+- The estimates match the textbook's kriging equations, held to 4 to 76 m, and with boreholes at random, the truth is within the ± about two times in three.
 - A simulated player who uses the maps beats one who drills at random in at least three valleys out of four. On average, it does better with six boreholes than with three or with all that it can afford.
 - The rival's wells average within 5 m of the best site, over valleys 0 to 499 singly and as 100 seasons. Changing the water where it neither drilled nor dug changes none of its choices.
 - The instructions, the scorecard and the key hints are whole at 80 by 24, and the scorecard is at 60 columns too.

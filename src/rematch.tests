@@ -48,7 +48,7 @@ test "after a single valley's well, r gives a rematch, which the rival plays the
 test "after a season's fifth well, r goes back to its first village" {
   var app = season_after(7, five_wells)
   card = card_after(edit app, "t")
-  expect card[9] == "Total 4824 6926"
+  expect card[9] == "Total 4824 7006"
 
   expect_new_game(edit app, " r", 7, :season)
   screen = screen_after(edit app, "")

@@ -54,13 +54,13 @@ test "after a season's fifth well, it has five rows and the points for money" {
   var app = season_after(7, whole_season)
   expect card_after(edit app, "t")[2..11] == [
     "7 8.8 m 9.1 m $350 1418 9.5 m $200 1410",
-    "8 7.0 m 52.4 m $0 552 11.0 m $600 1380",
+    "8 7.0 m 52.4 m $0 552 7.0 m $600 1460",
     "9 10.1 m 24.8 m $0 1104 10.3 m $800 1394",
     "10 6.7 m 48.1 m $0 638 15.8 m $500 1284",
     "11 8.9 m 29.6 m $0 1008 9.1 m $700 1418",
     "Purse $2650 $200",
     "Points for money 530 40",
-    "Total 5250 6926",
+    "Total 5250 7006",
     "Rival won",
   ]
 }

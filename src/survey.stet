@@ -95,8 +95,8 @@ fn Surface.covariance(self, a: Plot, b: Plot) -> F64 {
 
 fn Surface.estimate_at(self, plot: Plot) -> Estimate {
   // A steep trend can carry the mean past the depths that water can have.
-  mean = @mean.at(plot).clamp(0.0, F64(depth.deepest))
-  Estimate { depth: Depth(rounded(mean)), uncertainty: deviation_of(@variance.at(plot)) }
+  mean = rounded(@mean.at(plot)).clamp(depth.shallowest, depth.deepest)
+  Estimate { depth: Depth(mean), uncertainty: deviation_of(@variance.at(plot)) }
 }
 
 // At a borehole, rounding can leave the variance just below zero.
