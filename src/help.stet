@@ -20,7 +20,8 @@ pub fn show() {
       "A village has paid for one well, and has ${game.budget} for test boreholes: "
         + "${game.price(:soil)} in soil, ${game.price(:gravel)} in gravel and "
         + "${game.price(:rock)} in rock. Find where the water is shallowest. "
-        + "It rises and falls smoothly, and the ground says nothing about it. "
+        + "It lies {depth.shallowest / depth.per_meter} to {depth.deepest / depth.per_meter} m down, "
+        + "and rises and falls smoothly. The ground says nothing about it. "
         + "The maps know only what you've drilled, and the truth is within their ± "
         + "about two times in three."
     )

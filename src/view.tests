@@ -231,13 +231,14 @@ test "? shows all of the instructions, and the key that closes them does nothing
   expect screen_after("?{each("d", "w", "l", "?")}") == screen_after("")
 }
 
-test "the instructions give the prices, explain the season and the rival, and fit at 80 by 24" {
+test "the instructions give the prices and depths, explain the season and the rival, and fit at 80 by 24" {
   screen = screen_after("?")
   inside =
     screen.lines().filter_map(line => line.split_text("│").get(1).map(text => "{text.trim()}"))
   words = inside.join(" ")
   for expected in [
     "$100 in soil, $150 in gravel and $250 in rock",
+    "It lies 4 to 76 m down",
     "A season is 5 villages on one purse of $3000",
     "A rival surveys every game",
     "r, s, t       start over, start a season, or show the scorecard",
