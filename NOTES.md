@@ -18,6 +18,7 @@
 12. For each of us, the money spent and the money left always add up to the starting purse.
 13. A game that's started over has the same ground and water as before, and the rival plays it the same way.
 14. Nothing from an earlier try counts toward either purse or either score.
+15. Apart from quitting, no single key loses a finished season's scorecard.
 
 ## Other rules that a player would notice
 - The valley is 40 by 20 plots in any window, so resizing never changes a game. Moving the rig is free.

@@ -55,6 +55,12 @@ pub fn press(edit app: App, key: Key, mods: Mods) -> Response uses nothing {
       and app.card.villages[..finished.size] == finished
   }
 
+  // After the fifth well, no key loses the scorecard, unless it answers a question that says so.
+  spec is_finished_season = is_season and finished.size == 5
+  claim if is_finished_season and app.card != (old app).card {
+    status.line(old app) == "Leave this season and lose its scorecard?"
+  }
+
   // Only a plain q quits, or asks whether to. At that question, another key can only cancel.
   spec is_q = key is :char('q') and mods is :plain
   claim if not is_q {

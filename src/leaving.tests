@@ -1,6 +1,6 @@
 // Leaving a season after its fifth well, played by the keys at 80 by 24.
 import ./app { App }
-import ./player { send_event, type_keys }
+import ./player { every_key, send_event, type_keys }
 import ./scorecard { Format }
 import ./scorecard_view { card_after }
 import ./season { season_after }
@@ -57,4 +57,14 @@ test "after a single valley's well, n, r and s act at once" {
   var app = App.new(7)
   _ = type_keys(edit app, "wy{key}")
   expect app == App.new(u32(number), format)
+}
+
+test "no single key loses a finished season's scorecard, on the map or in a dialog" {
+  set_time_limit(120s)
+  before = season_after(7, "{five_wells}{each("", "?", "t")}")
+  for event in every_key() {
+    var app = copy before
+    _ = send_event(edit app, event)
+    expect app.card == before.card
+  }
 }
