@@ -1,7 +1,7 @@
 # Notes
 
 ## Open questions about the spec
-- Should one `r` be enough in the middle of a game? It's meant to work "wherever I could move the rig", but rule 10 says that no single key throws away a paid-for survey or a season under way. So for now `r` asks first at just those times, as `q` does, and a second `r` starts over.
+None.
 
 ## Rules that must always hold
 1. The maps never peek. Until I dig a valley's well, all that I see of its water comes from my own boreholes, and no key tells me anything about water that I haven't drilled. Nothing of the rival's work there shows until then, not even its purse.
@@ -32,10 +32,12 @@
 - In a single valley with at least one borehole and no well yet, `q` asks "Quit and abandon this survey?". From a season's first borehole or well until its fifth well, it asks "Quit and abandon this season?". Only a second plain `q` quits, with exit status 0. Any other key cancels, even `y`.
 - A plain, lower-case `r` starts the game over: a single valley as itself, and a season from the valley where it began, whether by `--season` or by `s`. The new game is just as `--valley N` or `--season N` gives it, with the instructions closed, and nothing marks it as a second try.
 - Whenever `q` would ask first, so does `r`: "Start over and abandon this survey?", or "…this season?". Only a second plain `r` starts over. Any other key cancels, even `y` or `q`.
+- After a season's fifth well, `n`, `r` and `s` ask "Leave this season and lose its scorecard?", and so does `s` in the instructions. Only the same plain key again goes on, and the key hints name it. Any other key cancels, even `y` or `q`. A finished single valley asks nothing.
+- A key that's held down counts as several presses, so it can answer its own question.
 - A key that closes a question, the instructions or the scorecard does nothing else, except that `q` in the instructions or the scorecard, and `s` in the instructions, do what they do on the map. Ctrl-C, Ctrl-Z and Ctrl-L work as usual, and close none of them.
 - Page Up and Page Down scroll the instructions and the scorecard in a short window, and never close them.
 - After the well, the rig still moves, to compare the estimate with the truth. The next valley is the one with the next number, and 0 follows 4294967295.
-- `s` starts a season where I am if it's a single valley with no borehole or well, and at the next valley once the game's last well is dug. Otherwise it's refused, even in a season that has only just begun. After the fifth well, `n` gives a single valley.
+- `s` starts a season where I am if it's a single valley with no borehole or well, and at the next valley once the game's last well is dug. Otherwise it's refused, even in a season that has only just begun. After the fifth well, going on with `n` gives a single valley.
 - Each village starts with the rig at the center and the Estimate map up.
 - Who's ahead, or who won, stays at the left of the bottom line until I leave the valley. Until the last well, the totals count depth alone. Equal totals are a tie.
 - The scorecard's purses and totals are as they stood at the last well, so my purse there leaves out what I've spent since.

@@ -22,6 +22,8 @@ It fills any terminal, and looks best at 80 by 24 or more, in 24-bit color.
 | `?` | Show the instructions |
 | `q` | Quit. Between a game's first borehole or well and its last well, it asks first, and takes a second `q` |
 
+After a season's fifth well, `n`, `r` and `s` ask first, since its scorecard would be lost. Press the same key again to go on.
+
 You score 20 for each meter that the well is shallower than 80 m, and 1 for each $5 left. So a borehole in soil pays if it leads you to water that's more than a meter shallower.
 
 A season is five valleys in a row, on one purse of $3000. Each well scores for its depth, and the money scores once, after the fifth.
@@ -68,12 +70,13 @@ Each proof covers the calls that return. None says that the program can't panic.
 - Only going on to the next valley, starting a season and starting over can change the valley.
 - Apart from those three, only drilling and digging change your money, boreholes or well, only moving moves the rig, and only switching maps and digging change which map is shown. Where the rig moves to, and which map comes next, are only tested.
 
-**Quitting and starting over** (`press` in src/keys.stet). Ctrl-C is the terminal library's, and is only tested.
+**Quitting, starting over and leaving** (`press` in src/keys.stet). Ctrl-C is the terminal library's, and is only tested.
 - From a valley's first borehole until its well, no key loses a borehole, changes the valley or quits. From a season's first borehole or well until its fifth well, no key loses a finished village, leaves the season or quits.
 - The only exceptions are `q` while the status line asks "Quit and abandon this survey?", and `r` while it asks "Start over and abandon this survey?". In a season, both questions end in "this season?".
-- Only a plain `r` starts over. It always does so at its own question. Otherwise it does so just when no question or dialog is open, and the game either has no borehole or well yet, or is finished. That `r` brings up its question is only tested.
+- After a season's fifth well, no key changes the scorecard unless the status line asks "Leave this season and lose its scorecard?". Only a plain `n`, `r` or `s` brings that up, and only the same key again can then lose the scorecard. No key quits there. That each of the three does ask, and that `n` and `s` then go on, are only tested.
+- Only a plain `r` starts over. It always does so at its own question. Otherwise it does so just when no question or dialog is open, and the game either has no borehole or well yet, or is a finished single valley. That `r` brings up its question is only tested.
 - Only a plain `q` quits or asks whether to. That it does so when it should is only tested.
-- Canceling the question before quitting or starting over leaves the game, the rig and the chosen map as they were. Which keys cancel, and canceling the well's question, are only tested.
+- Canceling the question before quitting, starting over or leaving a season leaves the game, the rig and the chosen map as they were. Which keys cancel, and canceling the well's question, are only tested.
 
 **No peeking** (`no_key_peeks` in src/keys.stet, and `show` and `nothing_shown_peeks` in src/view.stet)
 - During a survey, no key reads this game's hidden water, except by paying for a borehole or digging the well. Take two games with the same ground and scorecard, and any water. They start alike, and any key keeps them alike, until it digs the well in both, or pays for a borehole that finds different water in each. It quits both or neither. That covers keys that are added later.
@@ -99,7 +102,7 @@ Every depth, whether true or estimated, has a type that holds only 4.0 to 76.0 m
 - Whole screens don't peek. Games are replayed with different water under every undrilled plot, at many window sizes and with every kind of color, and each screen before the well has to be identical. So does the screen after each key of a US keyboard, with any modifiers, at eight points in a game. A season's second village is replayed too.
 - Each cell of each map has the color that the legend gives to its number, and the status line gives the same numbers and the price that's charged. With 16, 256 or 24-bit colors, each color of a scale stands for one unbroken range.
 - Each number on the map reads as the depth at its own mark, even in a crowd, and no window's edge cuts a number into another.
-- In the middle of a survey, or between a season's villages, no single key of a US keyboard quits but Ctrl-C.
+- In the middle of a survey, or between a season's villages, no single key of a US keyboard quits but Ctrl-C. After the fifth well, none loses the scorecard without quitting.
 - Of all the keys, only `d` and Space drill, only `y` at the well's question digs, and only `n` or `s` after a well goes on to another valley, while only `r` goes back to an earlier one.
 - Over 1,000 valleys, the ground fits its own water and best site no better than it fits another valley's.
 - Over 4,000 valleys, each kind of ground has its usual share of every plot and of the best sites, to within 3 points. Over 2,000, the water's average depths under the three kinds are within 1 m.

@@ -23,8 +23,17 @@ pub type Notice =
   | refused(Refusal)
   | season_refused
 
+// A way to leave a valley or a game, other than quitting.
+pub type Exit = next_valley | start_over | new_season
+
 // Something that takes the next key.
-pub type Prompt = help | scorecard | confirm_well | confirm_quit | confirm_start_over
+pub type Prompt =
+  | help
+  | scorecard
+  | confirm_well
+  | confirm_quit
+  | confirm_start_over
+  | confirm_leave(Exit)
 
 pub type App {
   pub readonly valley_number: u32,
@@ -41,6 +50,7 @@ pub type App {
   claim if @layer is :truth | :rival or @notice is some(:well_dug) { @is_over() }
   claim if @prompt is some(:confirm_well) { not @is_over() }
   claim if @prompt is some(:confirm_quit | :confirm_start_over) { @has_progress_to_lose() }
+  claim if @prompt is some(:confirm_leave(_)) { @is_finished_season() }
   // The rival doesn't set foot in a valley until the player's well is dug, so it has nothing to
   // leak.
   claim (@rival is not none) == @is_over()
@@ -147,6 +157,8 @@ pub fn App.has_progress_to_lose(self) -> Bool {
   not @card.is_finished() and not (@game.boreholes.is_empty() and @card.villages.is_empty())
 }
 
+pub fn App.is_finished_season(self) -> Bool { @card.format is :season and @card.is_finished() }
+
 // This is quick enough to work out for every frame, so there's no cache to go stale.
 pub fn App.estimates(self) -> Grid<Estimate>? { survey.estimate(@game.boreholes) }
 
@@ -219,6 +231,12 @@ pub fn App.propose_start_over(edit self) {
   proved require @has_progress_to_lose()
 
   @prompt = :confirm_start_over
+}
+
+pub fn App.propose_leave(edit self, exit: Exit) {
+  proved require @is_finished_season()
+
+  @prompt = :confirm_leave(exit)
 }
 
 pub fn App.open_help(edit self) { @prompt = :help }

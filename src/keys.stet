@@ -1,6 +1,6 @@
 // What each key does.
 import extra/tui { Key, Mods }
-import ./app { App, Prompt }
+import ./app { App, Exit, Prompt }
 import ./grid { Direction }
 import ./scorecard { Scorecard }
 import ./status
@@ -61,6 +61,15 @@ pub fn press(edit app: App, key: Key, mods: Mods) -> Response uses nothing {
     status.line(old app) == "Leave this season and lose its scorecard?"
   }
 
+  // Only n, r or s asks that, and at the question, another key can only cancel.
+  claim if app.prompt is some(:confirm_leave(exit)) and result is not :passed_on {
+    is_key_for(exit, key, mods)
+  }
+
+  spec is_staying =
+    (old app).prompt is some(:confirm_leave(exit)) and not is_key_for(exit, key, mods)
+  claim if is_staying { result is not :quit and app.card == (old app).card }
+
   // Only a plain q quits, or asks whether to. At that question, another key can only cancel.
   spec is_q = key is :char('q') and mods is :plain
   claim if not is_q {
@@ -68,15 +77,17 @@ pub fn press(edit app: App, key: Key, mods: Mods) -> Response uses nothing {
   }
 
   // Only a plain r starts over. It does so at its own question, or if there's nothing to lose.
-  spec is_asked = (old app).prompt is some(:confirm_start_over)
-  spec is_free = (old app).prompt is none and not (is_paid_for or is_mid_season)
+  spec is_asked = (old app).prompt is some(:confirm_start_over | :confirm_leave(:start_over))
+  spec is_free =
+    (old app).prompt is none and not (is_paid_for or is_mid_season or is_finished_season)
   claim (App.start_over called) == (is_r and (is_asked or is_free))
   claim if is_r and (is_asked or is_free) {
     app.is_at_start_of((old app).first_valley(), Scorecard.new((old app).card.format))
   }
 
   claim if result is :passed_on { app == old app }
-  spec is_canceled = (old app).prompt is some(:confirm_quit) or (is_asked and not is_r)
+  spec is_canceled =
+    (old app).prompt is some(:confirm_quit) or (is_asked and not is_r) or is_staying
   claim if is_canceled and result is :handled {
     app.prompt is none
       and (app.game, app.rig, app.layer, app.notice)
@@ -87,6 +98,13 @@ pub fn press(edit app: App, key: Key, mods: Mods) -> Response uses nothing {
     some(prompt) => answer_prompt(edit app, prompt, key, mods)
     none => handle_keys(edit app, key, mods)
   }
+}
+
+spec fn is_key_for(exit: Exit, key: Key, mods: Mods) -> Bool {
+  mods is :plain
+    and (exit, key) is (:next_valley, :char('n'))
+      | (:start_over, :char('r'))
+      | (:new_season, :char('s'))
 }
 
 // Two games that look alike still do after the same key, unless it digs the well in both, or makes
@@ -126,10 +144,13 @@ fn answer_prompt(edit app: App, prompt: Prompt, key: Key, mods: Mods) -> Respons
     (:confirm_well, :char('y' | 'Y'), :plain) => app.dig_well()
     (:confirm_quit, :char('q'), :plain) => return :quit
     (:confirm_start_over, :char('r'), :plain) => app.start_over()
+    (:confirm_leave(:next_valley), :char('n'), :plain) => app.start_next_valley()
+    (:confirm_leave(:start_over), :char('r'), :plain) => app.start_over()
+    (:confirm_leave(:new_season), :char('s'), :plain) => app.start_season()
     (:help | :scorecard, :char('q'), :plain) => return quit_or_ask(edit app)
     (:help, :char('s'), :plain) => {
       app.close_prompt()
-      app.start_season()
+      leave_or_ask(edit app, :new_season)
     }
     else => app.close_prompt()
   }
@@ -144,9 +165,9 @@ fn handle_keys(edit app: App, key: Key, mods: Mods) -> Response {
     (:char('d' | ' '), :plain) => app.drill()
     (:char('v') | :tab, :plain) => app.switch_layer()
     (:char('w'), :plain) => app.propose_well()
-    (:char('n'), :plain) => app.start_next_valley()
-    (:char('s'), :plain) => app.start_season()
-    (:char('r'), :plain) => start_over_or_ask(edit app)
+    (:char('n'), :plain) => leave_or_ask(edit app, :next_valley)
+    (:char('s'), :plain) => leave_or_ask(edit app, :new_season)
+    (:char('r'), :plain) => leave_or_ask(edit app, :start_over)
     (:char('t'), :plain) => app.open_scorecard()
     (:char('?'), :plain) => app.open_help()
     (:char('q'), :plain) => return quit_or_ask(edit app)
@@ -166,9 +187,15 @@ fn quit_or_ask(edit app: App) -> Response {
   :handled
 }
 
-// r is next to d and t, so it may have been a slip too.
-fn start_over_or_ask(edit app: App) {
-  if app.has_progress_to_lose() { app.propose_start_over() } else { app.start_over() }
+// These may have been slips too: r is next to d and t, and n follows a season's first four wells.
+fn leave_or_ask(edit app: App, exit: Exit) {
+  match exit {
+    _ if app.is_finished_season() => app.propose_leave(exit)
+    :start_over if app.has_progress_to_lose() => app.propose_start_over()
+    :start_over => app.start_over()
+    :next_valley => app.start_next_valley()
+    :new_season => app.start_season()
+  }
 }
 
 // Returns which way this key moves the rig, and by how many plots.

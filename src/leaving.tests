@@ -68,3 +68,18 @@ test "no single key loses a finished season's scorecard, on the map or in a dial
     expect app.card == before.card
   }
 }
+
+test "at the question, every key but the same one and the terminal's own only cancels" {
+  set_time_limit(120s)
+  (letter, next) = each(('n', App.new(12)), ('r', App.new(7, :season)), ('s', App.new(12, :season)))
+  (finished, asked) = (season_after(7, five_wells), season_after(7, "{five_wells}{letter}"))
+  for event in every_key() {
+    var app = copy asked
+    expect send_event(edit app, event).1 == (event is :key(:char('c'), :ctrl))
+    expect app == match event {
+      :key(:char(typed), :plain) if typed == letter => next
+      :key(:char('c' | 'z' | 'l'), :ctrl) => asked
+      else => finished
+    }
+  }
+}

@@ -50,7 +50,7 @@ test "after a season's fifth well, r goes back to its first village" {
   card = card_after(edit app, "t")
   expect card[9] == "Total 4824 7006"
 
-  expect_new_game(edit app, " r", 7, :season)
+  expect_new_game(edit app, " rr", 7, :season)
   screen = screen_after(edit app, "")
   expect screen.contains("Village 1 of 5  $3000 left") and screen.ends_with("Valley 7")
   expect send_event(edit app, :key(:char('q'), :plain)).1
@@ -60,7 +60,7 @@ test "after a season's fifth well, r goes back to its first village" {
 test "a season that went on from the last number to 0 starts over where it began" {
   var app = season_after(4_294_967_294, five_wells)
   expect screen_after(edit app, "").ends_with("Valley 2")
-  expect_new_game(edit app, "r", 4_294_967_294, :season)
+  expect_new_game(edit app, "rr", 4_294_967_294, :season)
 }
 
 test "the bottom line offers r and is whole, even beside the longest number" {
@@ -74,11 +74,11 @@ test "r starts over the game that I'm in, and not the one that the program began
     (Format.single, "wynwy", 8, Format.single),
     (Format.single, "s{five_wells}", 7, Format.season),
     (Format.single, "wys{five_wells}", 8, Format.season),
-    (Format.season, "{five_wells}nwy", 12, Format.single),
-    (Format.season, "{five_wells}s{five_wells}", 12, Format.season),
+    (Format.season, "{five_wells}nnwy", 12, Format.single),
+    (Format.season, "{five_wells}ss{five_wells}", 12, Format.season),
   )
   var app = game_after(7, began_as, keys)
-  expect_new_game(edit app, "r", u32(first), format)
+  expect_new_game(edit app, if format is :season { "rr" } else { "r" }, u32(first), format)
 }
 
 test "before the first borehole or well, r puts the rig and the map back at once" {

@@ -113,7 +113,7 @@ test "n does nothing before a village's well, and gives a single valley after th
   expect season_after(7, "wynn") == season_after(7, "wyn")
 
   var app = season_after(7, whole_season)
-  screen = screen_after(edit app, "n")
+  screen = screen_after(edit app, "nn")
   expect app == App.new(12) and screen.contains("$800 left") and not screen.contains("Village")
 }
 
@@ -178,7 +178,8 @@ test "s starts a season in a single valley with no borehole or well, even from t
 test "s starts a season at the next valley, after a single valley's well or a season's fifth" {
   (format, keys, next) = each((Format.single, "dwy", 8), (Format.season, whole_season, 12))
   var app = App.new(7, format)
-  _ = type_keys(edit app, "{keys}{each("s", "?s")}", size: (1, 1))
+  again = if format is :season { "s" } else { "" }
+  _ = type_keys(edit app, "{keys}{each("s", "?s")}{again}", size: (1, 1))
   expect app == App.new(u32(next), :season)
 }
 

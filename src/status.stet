@@ -20,6 +20,8 @@ pub fn line(app: App) -> Text {
     }
   }
 
+  if app.prompt is some(:confirm_leave(_)) { return "Leave this season and lose its scorecard?" }
+
   match app.notice {
     some(:struck(reading, expected)) => describe_strike(app, reading, expected)
     some(:well_dug) => describe_well(app.game.outcome() else panic("the well was just dug"))

@@ -191,6 +191,14 @@ fn key_hints(app: App) -> Str {
 
   if app.prompt is some(:confirm_quit) { return "q quit  any other key cancels" }
   if app.prompt is some(:confirm_start_over) { return "r start over  any other key cancels" }
+  if app.prompt is some(:confirm_leave(exit)) {
+    return match exit {
+      :next_valley => "n next valley  any other key cancels"
+      :start_over => "r start over  any other key cancels"
+      :new_season => "s new season  any other key cancels"
+    }
+  }
+
   if app.card.is_finished() { return "v maps  t card  n next  r again  ? help  q quit" }
   if app.is_over() { return "v maps  t card  n next  ? help  q quit" }
   if app.can_start_season() {

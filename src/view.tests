@@ -5,7 +5,7 @@ import ./depth
 import ./fixtures { sloping_valley }
 import ./grid { Grid }
 import ./player { Press, Presses, Side, every_key, send_event, type_keys }
-import ./season { season_after }
+import ./season { season_after, whole_season }
 import ./survey { Sample }
 import ./valley { Valley }
 
@@ -145,7 +145,8 @@ type Input = press(Press) | press_with(Press, tui.Mods) | other(tui.Event)
 test "whatever is typed, only y at the question digs, and only n, s or r starts a valley" (
   inputs: List<Input>,
 ) {
-  var app = App.in_valley(1, sloping_valley()), session = ui.Session.new((40, 8))
+  var app = each(App.in_valley(1, sloping_valley()), season_after(1, whole_season))
+  var session = ui.Session.new((40, 8))
   for event in inputs.first_items(30).flat_map(events_of) {
     was = copy app
     session.send_event(event)
@@ -156,10 +157,17 @@ test "whatever is typed, only y at the question digs, and only n, s or r starts 
     is_yes = was.prompt is some(:confirm_well) and event is :key(:char('y' | 'Y'), :plain)
     is_n = was.prompt is none and event is :key(:char('n'), :plain)
     is_s = was.prompt is none | some(:help) and event is :key(:char('s'), :plain)
-    is_next = (is_n and was.is_over()) or (is_s and was.card.is_finished())
+    has_five_rows = was.card.villages.size == 5
+    is_next = if has_five_rows {
+      (was.prompt, event) is (some(:confirm_leave(:next_valley)), :key(:char('n'), :plain))
+        | (some(:confirm_leave(:new_season)), :key(:char('s'), :plain))
+    } else {
+      (is_n and was.is_over()) or (is_s and was.card.is_finished())
+    }
+
     is_r = event is :key(:char('r'), :plain)
-    is_free = was.prompt is none and not was.has_progress_to_lose()
-    if is_r and (is_free or was.prompt is some(:confirm_start_over)) {
+    is_free = was.prompt is none and not was.has_progress_to_lose() and not has_five_rows
+    if is_r and (is_free or was.prompt is some(:confirm_start_over | :confirm_leave(:start_over))) {
       expect app.valley_number == was.valley_number - u32(was.village_number() - 1)
       expect app.game.well is none and app.game.boreholes.is_empty()
       continue

@@ -31,7 +31,9 @@ const steps: List<(Text, Text)> = [
   ("nq", "Quit and abandon this season?"),
   ("ywynwynwynwy", "r again"),
   ("t", "Points for money"),
-  (" r", "Village 1 of 5  $3000 left"),
+  (" n", "Leave this season and lose its scorecard?"),
+  ("rr", "r start over  any other key cancels"),  // The first r only cancels.
+  ("r", "Village 1 of 5  $3000 left"),
   ("HHHH{"dl".repeat(39)}wynr", "Start over and abandon this season?"),
   ("r", "Village 1 of 5  $3000 left"),
 ]
