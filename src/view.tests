@@ -116,6 +116,28 @@ test "in a short window, two boreholes in one cell show the reading of the one u
   expect map_rows.contains(shown) and not map_rows.contains(hidden)
 }
 
+test "the rig doesn't seem to stand on a mark that's a plot away, even if they share a cell" {
+  // At 23 rows, plots 21,10 and 21,11 share a cell.
+  (keys, rig, labels_at_23, labels_at_24) = each(
+    ("d", "[●]", "33.9", "33.9"),
+    ("dk", "[+]", "", "33.9"),
+    ("dkj", "[●]", "33.9", "33.9"),
+    ("dkk", "[+]", "33.9", "33.9"),
+    ("dkd", "[●]", "34.8", "33.9 34.8"),
+    ("wyk", "[+]", "", "33.9"),
+  )
+  (height, labels) = each((23, labels_at_23), (24, labels_at_24))
+  screen = frame_after(keys, valley.generate(7), (80, height)).text()
+  map_rows = screen.lines()[1..height - 3].join("\n")
+  expect map_rows.contains(rig)
+  for label in ["33.9", "34.8"] { expect map_rows.contains(label) == labels.contains(label) }
+}
+
+test "a mark that the rig hid is back below it, once it moves on" {
+  screen = frame_after("dkk", valley.generate(7), (80, 23)).text()
+  expect screen.lines()[9].contains("[+]") and screen.lines()[10].contains("●33.9")
+}
+
 test "the legend has the scale of the map that's shown, and the prices" {
   expect screen_after("").contains("0 m     20 m    40 m    60 m")
   expect screen_after("v").contains("±0 m    ±8 m    ±16 m   ±24 m")
