@@ -2,9 +2,9 @@
 // what it seems to. They use none of the code that places them.
 import random { Rng }
 import extra/tui { Frame }
-import ./app { App }
+import ./app { App, Layer }
 import ./depth { Depth }
-import ./grid { Grid, Plot }
+import ./grid { Direction, Grid, Plot }
 import ./player { Side, type_keys }
 import ./season { season_after, whole_season }
 import ./valley { Ground, Valley }
@@ -85,22 +85,21 @@ fn sites_of(app: App, best_site: Plot) -> Map<Plot, Char> {
 fn expect_true_marks(land: Valley, app: App, frame: Frame) {
   shown = read_map(frame)
   sites = sites_of(app, land.best_site())
-  expect Set.of(shown.symbols.keys()) == Set.of(sites.keys().map(plot => cell_over(plot, frame)))
+
+  // The status line is about the plot under the rig, so the map has to agree with it.
+  middle = cell_over(app.rig, frame)
+  expect frame.text().lines()[1 + middle.1].char_list()[middle.0] == (sites.get(app.rig) else '+')
+
+  in_sight = sites.keys().filter(plot => plot == app.rig or cell_over(plot, frame) != middle)
+  expect Set.of(shown.symbols.keys()) == Set.of(in_sight.map(plot => cell_over(plot, frame)))
 
   var labeled = Set<Cell>()
   for label in shown.labels {
     [cell] = shown.owners_of(label) else panic("a number belongs to just one mark")
-    plot = sites.keys().first_where(
+    plot = in_sight.first_where(
       site => cell_over(site, frame) == cell and land.water.at(site) == label.reading
     ) else panic("no site in that mark's cell has this depth")
     expect shown.symbols[cell] == sites[plot] and labeled.add(cell)
-
-    // The status line is about the plot under the rig, so the map has to agree with it.
-    expect if sites.has(app.rig) and cell == cell_over(app.rig, frame) {
-      plot == app.rig
-    } else {
-      true
-    }
   }
 }
 
@@ -116,7 +115,7 @@ fn crowd_at(corner: Plot, edit rng: Rng) -> List<Plot> {
   List.filled_by(8, _ => corner.moved(:east, u8(rng.below(6))).moved(:south, u8(rng.below(4))))
 }
 
-test "every site is marked, and each number on the map reads as the depth at its own mark" (
+test "every site in sight is marked, and each number on the map reads as the depth at its own mark" (
   corner: Plot,
   seed: u32,
   width: Side,
@@ -150,6 +149,27 @@ test "the Rival map marks the rival's sites with their depths, and none of the p
   frame = type_keys(edit app, "")
   expect app.layer is :rival
   expect_true_marks(land, app, frame)
+}
+
+test "in any window and on every map, the rig's middle shows only its own plot's mark" (
+  best_site: Plot,
+  width: Side,
+  height: Side,
+) {
+  set_time_limit(120s)
+  land = numbered_valley(best_site)
+  var app = App.in_valley(1, land)
+  _ = type_keys(edit app, "dkdLwy", size: (1, 1))
+  for _ in Layer.all {
+    app.switch_layer()
+    for site in sites_of(app, best_site).keys().last_items(4) {
+      for direction in Direction.all {
+        move_to(edit app, site.moved(direction, 1))
+        frame = type_keys(edit app, "", size: (1 + width, 5 + height / 4))
+        expect_true_marks(land, app, frame)
+      }
+    }
+  }
 }
 
 test "marks that are well apart all have their depths, wherever the rig is" (rig: Plot) {
