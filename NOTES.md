@@ -43,7 +43,8 @@ None.
 - The scorecard's purses and totals are as they stood at the last well, so my purse there leaves out what I've spent since.
 - The Rival map marks only the rival's boreholes and well. We may drill or dig in the same plots.
 - The key hints offer `r` after a game's last well. They offer `s` only in an untouched single valley, where they leave out `v` and `t`, which have nothing to show yet.
-- A mark's depth is left off the map if there's no room for all of it, or if it could be taken for another mark's. In a small window, marks can share a cell, and the one under the rig is shown.
+- A mark's depth is left off the map if there's no room for all of it, or if it could be taken for another mark's. In a small window, marks can share a cell, and only one is shown.
+- The rig's middle shows a mark only if it's on the rig's own plot, and otherwise `+`. A mark that the rig hides has no number on the map until the rig moves.
 - In a narrow window, the legend leaves out the labels that don't fit whole, and other lines end in an ellipsis.
 - With no colors, as under NO_COLOR, the maps are drawn in shades.
 - Nothing is saved, so quitting abandons the game.

@@ -101,7 +101,7 @@ Every depth, whether true or estimated, has a type that holds only 4.0 to 76.0 m
 ## What's only tested
 - Whole screens don't peek. Games are replayed with different water under every undrilled plot, at many window sizes and with every kind of color, and each screen before the well has to be identical. So does the screen after each key of a US keyboard, with any modifiers, at eight points in a game. A season's second village is replayed too.
 - Each cell of each map has the color that the legend gives to its number, and the status line gives the same numbers and the price that's charged. With 16, 256 or 24-bit colors, each color of a scale stands for one unbroken range.
-- Each number on the map reads as the depth at its own mark, even in a crowd, and no window's edge cuts a number into another.
+- Each number on the map reads as the depth at its own mark, even in a crowd, and no window's edge cuts a number into another. In any window and on every map, the rig's middle shows only its own plot's mark.
 - In the middle of a survey, or between a season's villages, no single key of a US keyboard quits but Ctrl-C. After the fifth well, none loses the scorecard without quitting.
 - Of all the keys, only `d` and Space drill, only `y` at the well's question digs, and only `n` or `s` after a well goes on to another valley, while only `r` goes back to an earlier one.
 - Over 1,000 valleys, the ground fits its own water and best site no better than it fits another valley's.

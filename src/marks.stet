@@ -19,14 +19,18 @@ pub data Mark { symbol: Text, site: Sample }
 // A column and a row of the frame.
 type Cell = (Int, Int)
 
-// Where marks share a cell, the one on the rig's plot is shown, or else the earliest.
+// In a small window, plots share cells. The rig's cell shows only the mark on its own plot, and any
+// other cell shows the earliest.
 pub fn draw(edit frame: Frame, marks: [Mark], rig: Plot) {
   (rig_column, rig_row) = map.cell_of(frame, rig)
   frame.put(rig_column - 1, rig_row, "[+]", rig_style)
 
   var marked = Set<Cell>()
   shown = marks
-    .sorted_by(mark => mark.site.plot != rig)
+    .filter(mark => {
+      mark.site.plot == rig or map.cell_of(frame, mark.site.plot) != (rig_column, rig_row)
+    })
+    .sorted_by(mark => mark.site.plot != rig)  // Its label gets the first choice of place.
     .filter(mark => marked.add(map.cell_of(frame, mark.site.plot)))
   for mark in shown {
     (column, row) = map.cell_of(frame, mark.site.plot)
