@@ -4,7 +4,7 @@
 None.
 
 ## Rules that must always hold
-1. The maps never peek. Until I dig a valley's well, all that I see of its water comes from my own boreholes, and no key tells me anything about water that I haven't drilled. Nothing of the rival's work there shows until then, not even its purse.
+1. The maps never peek. Until I dig a valley's well, all that I see of its water comes from my own boreholes, and nothing of the rival's work there shows, not even its purse. No key tells me about undrilled water in a village whose well I haven't dug, including the villages still to come. Remembering the water on a second try isn't peeking.
 2. Every estimate is a depth that water can have. At every borehole, it's exactly what I measured there, and so is the number beside it.
 3. Each borehole makes the map more certain around it, and less certain nowhere.
 4. The water lies in smooth shapes, and nothing that I do moves it. Boreholes and the well find the same water that's revealed at the end.

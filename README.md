@@ -78,12 +78,12 @@ Each proof covers the calls that return. None says that the program can't panic.
 - Only a plain `q` quits or asks whether to. That it does so when it should is only tested.
 - Canceling the question before quitting, starting over or leaving a season leaves the game, the rig and the chosen map as they were. Which keys cancel, and canceling the well's question, are only tested.
 
-**No peeking** (`no_key_peeks` in src/keys.stet, and `show` and `nothing_shown_peeks` in src/view.stet)
+**No peeking** (`press` and `no_key_peeks` in src/keys.stet, and `show` and `nothing_shown_peeks` in src/view.stet)
 - During a survey, no key reads this game's hidden water, except by paying for a borehole or digging the well. Take two games with the same ground and scorecard, and any water. They start alike, and any key keeps them alike, until it digs the well in both, or pays for a borehole that finds different water in each. It quits both or neither. That covers keys that are added later.
+- No key learns about a village's water by making its valley from a number, whether it's this village or one to come. A key that makes any valley, even on a copy, has to be a plain `n`, `r` or `s`. It then leaves you at the untouched start of a village that's settled by that key, the valley's number and the scorecard. Nothing else can draw a valley's random numbers.
 - While the two games are alike, they have the same numbers behind both maps, and the same marks, tabs, money, scorecard, status line and key hints.
 - The view hands over each key as it was typed, and doesn't itself change the game or quit. The code that draws never drills, digs or makes a valley, even on a copy, and the code that takes keys never draws.
-- The proof doesn't rule out a key that looks ahead to the next valley after your well, or one that makes a season's valley again from the numbers on the scorecard. No key does either today.
-- The proof lists the parts of the screen by name, so a new one has to be added to it. It stops before `draw`, `header` and `footer`, which put the parts together and are only tested.
+- The proofs list the parts of the screen and of the game's state by name, so a new one has to be added to them. They stop before `draw`, `header` and `footer`, which put the parts together and are only tested.
 
 **The maps** (src/survey.stet, src/survey_certainty.stet, and `shading_for` in src/view.stet)
 - At every borehole the estimate is the reading, with no uncertainty. That holds because the reading is put there. That the surface around it meets it too is only tested.
@@ -99,7 +99,7 @@ Each valley's water is checked for smoothness before play, and is made again if 
 Every depth, whether true or estimated, has a type that holds only 4.0 to 76.0 m (src/depth.stet). A valley's water is checked against that as it's made.
 
 ## What's only tested
-- Whole screens don't peek. Games are replayed with different water under every undrilled plot, at many window sizes and with every kind of color, and each screen before the well has to be identical. So does the screen after each key of a US keyboard, with any modifiers, at eight points in a game. A season's second village is replayed too.
+- Whole screens don't peek. Games are replayed with different water under every undrilled plot, at many window sizes and with every kind of color, and each screen before the well has to be identical. So does the screen after each key of a US keyboard, with any modifiers, at eight points in a game. A season's second village is replayed too. Before and after the well in each of its five villages, every key does the same whether the water that's next to be dug for, made from its number, is deep or shallow.
 - Each cell of each map has the color that the legend gives to its number, and the status line gives the same numbers and the price that's charged. With 16, 256 or 24-bit colors, each color of a scale stands for one unbroken range.
 - Each number on the map reads as the depth at its own mark, even in a crowd, and no window's edge cuts a number into another. In any window and on every map, the rig's middle shows only its own plot's mark.
 - In the middle of a survey, or between a season's villages, no single key of a US keyboard quits but Ctrl-C. After the fifth well, none loses the scorecard without quitting.

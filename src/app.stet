@@ -125,6 +125,19 @@ pub spec fn App.first_valley(self) -> u32 {
   @card.villages.first()?.valley_number else @valley_number
 }
 
+// Says that the player has just come by this exit, to an untouched village in a newly made valley.
+pub spec fn App.has_arrived_from(self, before: App, exit: Exit) -> Bool {
+  next = before.valley_number +% 1
+  (number, card) = match exit {
+    :next_valley if before.card.is_finished() => (next, Scorecard.new(:single))
+    :next_valley => (next, before.card)
+    :new_season => (next, Scorecard.new(:season))
+    :start_over => (before.first_valley(), Scorecard.new(before.card.format))
+  }
+
+  @is_at_start_of(number, card) and @game.land() == valley.generate(number)
+}
+
 // At any point in a game, what each surveyor has spent and has left make up the starting purse.
 pub proof fn money_adds_up(app: App) {
   spec purse = if app.card.format is :season { 3000 } else { 800 }

@@ -4,6 +4,7 @@ import ./app { App, Exit, Prompt }
 import ./grid { Direction }
 import ./scorecard { Scorecard }
 import ./status
+import ./valley
 
 // How many plots the rig moves while Shift is held.
 const long_move = 5
@@ -20,6 +21,12 @@ pub type Response = handled | passed_on | quit
 
 pub fn press(edit app: App, key: Key, mods: Mods) -> Response uses nothing {
   claim App.drill.calls.size <= 1
+
+  // A key that makes a valley, even on a copy, could look at its water. So all that comes of such a
+  // key is settled beforehand, and there's nowhere to put a hint.
+  claim if valley.generate called {
+    result is :handled and exit_for(key, mods) is some(exit) and app.has_arrived_from(old app, exit)
+  }
 
   // No key loses a survey that has cost money, unless it answers a question that says so.
   spec is_season = (old app).card.format is :season
@@ -63,11 +70,10 @@ pub fn press(edit app: App, key: Key, mods: Mods) -> Response uses nothing {
 
   // Only n, r or s asks that, and at the question, another key can only cancel.
   claim if app.prompt is some(:confirm_leave(exit)) and result is not :passed_on {
-    is_key_for(exit, key, mods)
+    exit_for(key, mods) == exit
   }
 
-  spec is_staying =
-    (old app).prompt is some(:confirm_leave(exit)) and not is_key_for(exit, key, mods)
+  spec is_staying = (old app).prompt is some(:confirm_leave(exit)) and exit_for(key, mods) != exit
   claim if is_staying { result is not :quit and app.card == (old app).card }
 
   // Only a plain q quits, or asks whether to. At that question, another key can only cancel.
@@ -100,16 +106,19 @@ pub fn press(edit app: App, key: Key, mods: Mods) -> Response uses nothing {
   }
 }
 
-spec fn is_key_for(exit: Exit, key: Key, mods: Mods) -> Bool {
-  mods is :plain
-    and (exit, key) is (:next_valley, :char('n'))
-      | (:start_over, :char('r'))
-      | (:new_season, :char('s'))
+spec fn exit_for(key: Key, mods: Mods) -> Exit? {
+  match (key, mods) {
+    (:char('n'), :plain) => :next_valley
+    (:char('r'), :plain) => :start_over
+    (:char('s'), :plain) => :new_season
+    else => none
+  }
 }
 
 // Two games that look alike still do after the same key, unless it digs the well in both, or makes
 // a borehole in both that finds different water. That covers whatever a key calls, so a new one
-// needs no proof of its own. Nothing runs this. The rest is `nothing_shown_peeks`, in view.stet.
+// needs no proof of its own. Nothing runs this. It's about this game's water, and the claim on
+// `press` is about any that's made from a number. The rest is `nothing_shown_peeks`, in view.stet.
 pub fn no_key_peeks(edit app: App, edit other: App, key: Key, mods: Mods) -> (Response, Response) {
   proved require app.looks_like(other)
 

@@ -1,4 +1,5 @@
 // What the screen shows.
+import random
 import extra/term_ui as ui
 import extra/tui { Style }
 import ./app { App }
@@ -23,7 +24,11 @@ pub fn show(edit app: App, paint: Paint) {
   // Only the keys drill, dig or make a valley, so nothing else can peek by trying that on a copy.
   claim never uses Game.drill except [keys.press]
   claim never uses Game.dig_well except [keys.press]
+  claim never uses valley.generate except [keys.press]
   claim never uses valley.generate except [App.start_next_valley, App.start_season, App.start_over]
+
+  // There's no other way to get a valley's water from its number.
+  claim never uses random.stream except [valley.generate]
 
   // `no_key_peeks` covers only what `keys.press` does, so a key can't be given a meaning here.
   claim never uses ui.is_pressed except [ui.dialog]
