@@ -72,6 +72,20 @@ test "the widest scorecard is whole at 80 columns and at 60" {
   expect card_after(edit app, "", (each(80, 60), 24)) == wide
 }
 
+test "a narrow scorecard has both names, and both surveyors' points, purses and totals" {
+  var app = App.new(7)
+  card = card_after(edit app, "wyt", (each(58, 50, 40), 24))
+  expect card[0] == "You Rival" and card[2].contains(" 922 ") and card[2].ends_with(" 1410")
+  expect card[3..6] == ["Purse $800 $600", "Points for money 160 120", "Total 1082 1530"]
+}
+
+test "at 40 columns, a row has all ten digits of its valley's number, and both surveyors' points" {
+  var app = App.new(4_294_967_295)
+  row = card_after(edit app, "wyt", (40, 24))[2]
+  (mine, theirs) = (app.card.score(:player).for_depth, app.card.score(:rival).for_depth)
+  expect row.starts_with("4294967295 ") and row.ends_with(" {mine} {theirs}")
+}
+
 test "the key that closes the scorecard does nothing else" {
   before = season_after(7, "dHHdwy")
   var app = copy before
