@@ -86,6 +86,39 @@ test "at 40 columns, a row has all ten digits of its valley's number, and both s
   expect row.starts_with("4294967295 ") and row.ends_with(" {mine} {theirs}")
 }
 
+type Wells = Int where 0 <= it <= 5
+
+fn words_of(line: Str) -> List<Text> { line.words().map(word => "{word}") }
+
+test "from 40 columns up, any scorecard has all that it must, and no number is cut" (
+  first: u32,
+  format: Format,
+  wells: Wells,
+) {
+  set_time_limit(120s)
+  var app = App.new(first, format)
+  keys = "{"dl".repeat(3)}wyn".repeat(min(wells, format.villages)).trim_suffix("n")
+  _ = type_keys(edit app, "{keys}t", size: (1, 1))
+  wide = card_after(edit app, "")
+  rows = app.card.villages.size
+
+  for width in 40..=60 {
+    narrow = card_after(edit app, "", (width, 24))
+    expect narrow[0] == "You Rival"
+    expect words_of(narrow[1]).all(word => words_of(wide[1]).has(word))
+    for at, village in app.card.villages {
+      words = words_of(narrow[2 + at])
+      expect words.all(word => words_of(wide[2 + at]).has(word))
+      expect words[0] == "{village.valley_number}"
+      expect words[..words.size - 1].has("{2 * (800 - village.player.well)}")
+      expect words[words.size - 1] == "{2 * (800 - village.rival.well)}"
+    }
+
+    // That's the purses, the totals and all below them, though a sentence may wrap.
+    expect narrow[2 + rows..].join(" ") == wide[2 + rows..].join(" ")
+  }
+}
+
 test "the key that closes the scorecard does nothing else" {
   before = season_after(7, "dHHdwy")
   var app = copy before
