@@ -41,6 +41,7 @@ None.
 - Each village starts with the rig at the center and the Estimate map up.
 - Who's ahead, or who won, stays at the left of the bottom line until I leave the valley. Until the last well, the totals count depth alone. Equal totals are a tie.
 - The scorecard's purses and totals are as they stood at the last well, so my purse there leaves out what I've spent since.
+- In a narrow window, the scorecard leaves out what each of us spent, and then the wells' depths. Under 40 columns, its lines may end in an ellipsis.
 - The Rival map marks only the rival's boreholes and well. We may drill or dig in the same plots.
 - The key hints offer `r` after a game's last well. They offer `s` only in an untouched single valley, where they leave out `v` and `t`, which have nothing to show yet.
 - A mark's depth is left off the map if there's no room for all of it, or if it could be taken for another mark's. In a small window, marks can share a cell, and only one is shown.

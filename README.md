@@ -7,7 +7,7 @@ A terminal game. A dry village has paid for one well, and has $800 for test bore
     tmp/main --valley 7    # the same valley every time
     tmp/main --season 7    # a season, in valleys 7 to 11
 
-It fills any terminal, and looks best at 80 by 24 or more, in 24-bit color.
+It fills any terminal, and looks best at 80 by 24 or more, in 24-bit color. The scorecard needs 40 columns for its valleys, names, points, purses and totals, and 60 is enough for all of it.
 
 | Key | What it does |
 |-|-|
@@ -110,5 +110,5 @@ Every depth, whether true or estimated, has a type that holds only 4.0 to 76.0 m
 - The estimates match the textbook's kriging equations, held to 4 to 76 m, and with boreholes at random, the truth is within the ± about two times in three.
 - A simulated player who uses the maps beats one who drills at random in at least three valleys out of four. On average, it does better with six boreholes than with three or with all that it can afford.
 - The rival's wells average within 5 m of the best site, over valleys 0 to 499 singly and as 100 seasons. Changing the water where it neither drilled nor dug changes none of its choices.
-- The instructions, the scorecard and the key hints are whole at 80 by 24, and the scorecard is at 60 columns too.
+- The instructions, the scorecard and the key hints are whole at 80 by 24, and the scorecard is at 60 columns too. From 40 columns up, it has its valleys, names, points, purses and totals, and no number on it is cut.
 - Drawing and keys, at many window sizes, and a single valley, a whole season and starting it over in the built program.
