@@ -13,39 +13,44 @@ None.
 7. Careful reasoning usually beats luck.
 8. On every map, a plot's color is the one that the legend gives to its number.
 9. The ground says nothing about the water, even to someone who ignores where a plot lies.
-10. Apart from Ctrl-C, no single key throws away a survey that I've spent money on, or a season in which I've drilled or dug.
+10. No single key throws away a survey that I've spent money on, a season in which I've drilled or dug, or a finished season's scorecard. The exceptions are Ctrl-C, and quitting after a game's last well.
 11. The rival plays fair. It pays what I would, knows only the water that it has drilled, and nothing that I do changes its play.
 12. For each of us, the money spent and the money left always add up to the starting purse.
-13. A game that's started over has the same ground and water as before, and the rival plays it the same way.
-14. Nothing from an earlier try counts toward either purse or either score.
-15. Apart from quitting, no single key loses a finished season's scorecard.
+13. A game that's started over is a new game on the same ground and water. The rival plays it the same way, and nothing from an earlier try counts toward either purse or either score.
 
 ## Other rules that a player would notice
-- The valley is 40 by 20 plots in any window, so resizing never changes a game. Moving the rig is free.
+
+### Questions and dialogs
+- A question is agreed to only by the key in this table, with no Alt or Ctrl. Any other key cancels it, even `y` or `q`. A key that's held down counts as several presses, so it can answer its own question.
+
+  | Key | When it asks | What it asks | What agrees |
+  |-|-|-|-|
+  | `w` | Until the valley's well is dug | "Dig the well here?" | `y` or `Y` |
+  | `q` | From a game's first borehole or well until its last well | "Quit and abandon this survey?", or "…this season?" | `q`, with exit status 0 |
+  | `r` | Whenever `q` would | "Start over and abandon this survey?", or "…this season?" | `r` |
+  | `n`, `r` or `s` | After a season's fifth well | "Leave this season and lose its scorecard?" | The same key |
+
+- A key that cancels a question, or closes the instructions or the scorecard, does nothing else. But `q` in either dialog, and `s` in the instructions, do what they do on the map.
+- Ctrl-C, Ctrl-Z and Ctrl-L close no question or dialog. Page Up and Page Down scroll a dialog in a short window, and never close it.
+
+### Valleys and games
+- The valley is 40 by 20 plots in any window, so resizing never changes a game. Moving the rig is free, and it still moves after the well.
 - The shallowest water in a valley is 4 to 12 m down, and the deepest 62 to 76 m. It changes by at most 8 m from one plot to the next.
 - Every valley is 55% soil, 25% gravel and 20% rock, in patches. Each kind is as likely at one plot as at any other.
-- Readings are exact, to the tenth of a meter that's shown. An estimate that follows a steep trend stops at 4.0 m or 76.0 m, for the rival too, and keeps its ±.
-- The well is already paid for, on any ground. Rock only makes boreholes cost more.
-- There's no estimate before the first borehole, and the map shows the bare ground.
-- Running out of money doesn't end the game, or the season. The player still chooses where to dig.
-- At the question before the well, any key but `y` or `Y` means no, even `q`, and so does `y` with Alt or Ctrl.
-- In a single valley with at least one borehole and no well yet, `q` asks "Quit and abandon this survey?". From a season's first borehole or well until its fifth well, it asks "Quit and abandon this season?". Only a second plain `q` quits, with exit status 0. Any other key cancels, even `y`.
-- A plain, lower-case `r` starts the game over: a single valley as itself, and a season from the valley where it began, whether by `--season` or by `s`. The new game is just as `--valley N` or `--season N` gives it, with the instructions closed, and nothing marks it as a second try.
-- Whenever `q` would ask first, so does `r`: "Start over and abandon this survey?", or "…this season?". Only a second plain `r` starts over. Any other key cancels, even `y` or `q`.
-- After a season's fifth well, `n`, `r` and `s` ask "Leave this season and lose its scorecard?", and so does `s` in the instructions. Only the same plain key again goes on, and the key hints name it. Any other key cancels, even `y` or `q`. A finished single valley asks nothing.
-- A key that's held down counts as several presses, so it can answer its own question.
-- A key that closes a question, the instructions or the scorecard does nothing else, except that `q` in the instructions or the scorecard, and `s` in the instructions, do what they do on the map. Ctrl-C, Ctrl-Z and Ctrl-L work as usual, and close none of them.
-- Page Up and Page Down scroll the instructions and the scorecard in a short window, and never close them.
-- After the well, the rig still moves, to compare the estimate with the truth. The next valley is the one with the next number, and 0 follows 4294967295.
-- `s` starts a season where I am if it's a single valley with no borehole or well, and at the next valley once the game's last well is dug. Otherwise it's refused, even in a season that has only just begun. After the fifth well, going on with `n` gives a single valley.
-- Each village starts with the rig at the center and the Estimate map up.
-- Who's ahead, or who won, stays at the left of the bottom line until I leave the valley. Until the last well, the totals count depth alone. Equal totals are a tie.
+- Readings are exact, to the tenth of a meter that's shown. An estimate that stops at 4.0 m or 76.0 m keeps its ±.
+- Each village starts with the rig at the center and the Estimate map up, which shows the bare ground until the first borehole.
+- The next valley is the one with the next number, and 0 follows 4294967295.
+- `s` is refused all through a season, even one that has only just begun.
+- `r` goes back to where this game began, whether by an option or by `n` or `s`. The new game is just as `--valley N` or `--season N` gives it, with the instructions closed.
+- Nothing is saved, so quitting abandons the game.
+- The rival and I may drill or dig in the same plots.
+
+### The screen
+- Who's ahead, or who won, stays at the left of the bottom line from the well until I leave the valley. Equal totals are a tie.
 - The scorecard's purses and totals are as they stood at the last well, so my purse there leaves out what I've spent since.
-- In a narrow window, the scorecard leaves out what each of us spent, and then the wells' depths. Under 40 columns, its lines may end in an ellipsis.
-- The Rival map marks only the rival's boreholes and well. We may drill or dig in the same plots.
 - The key hints offer `r` after a game's last well. They offer `s` only in an untouched single valley, where they leave out `v` and `t`, which have nothing to show yet.
+- The Rival map marks only the rival's boreholes and well.
 - A mark's depth is left off the map if there's no room for all of it, or if it could be taken for another mark's. In a small window, marks can share a cell, and only one is shown.
 - The rig's middle shows a mark only if it's on the rig's own plot, and otherwise `+`. A mark that the rig hides has no number on the map until the rig moves.
-- In a narrow window, the legend leaves out the labels that don't fit whole, and other lines end in an ellipsis.
+- In a narrow window, the scorecard leaves out what each of us spent, and then the wells' depths. The legend leaves out the labels that don't fit whole. Other lines end in an ellipsis, as the scorecard's may under 40 columns.
 - With no colors, as under NO_COLOR, the maps are drawn in shades.
-- Nothing is saved, so quitting abandons the game.
