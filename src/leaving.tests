@@ -1,14 +1,11 @@
 // Leaving a season after its fifth well, played by the keys at 80 by 24.
 import ./app { App }
-import ./player { every_key, send_event, type_keys }
+import ./player {
+  Press, card_after, every_key, five_wells, game_after, screen_after, send_event, type_keys,
+}
 import ./scorecard { Format }
-import ./scorecard_view { card_after }
-import ./season { season_after }
 
-const five_wells = "wynwynwynwynwy"
 const question = "Leave this season and lose its scorecard?"
-
-fn screen_after(edit app: App, keys: Str) -> Text { type_keys(edit app, keys).text() }
 
 test "after a season's fifth well, n, r and s ask first, and the key hints name the key" {
   (keys, hint) = each(
@@ -17,7 +14,7 @@ test "after a season's fifth well, n, r and s ask first, and the key hints name 
     ("s", "s new season"),
     ("?s", "s new season"),
   )
-  var app = season_after(each(7, 4_294_967_290), five_wells)
+  var app = game_after(each(7, 4_294_967_290), :season, five_wells)
   screen = screen_after(edit app, keys)
   expect screen.lines()[22] == " {question}"
   expect screen.lines()[23].starts_with(" Rival won  {hint}  any other key cancels  ")
@@ -31,13 +28,13 @@ test "the same key again goes on" {
     ("ss", 12, Format.season),
     ("?ss", 12, Format.season),
   )
-  var app = season_after(7, five_wells)
+  var app = game_after(7, :season, five_wells)
   _ = type_keys(edit app, keys)
   expect app == App.new(u32(number), format)
 }
 
 test "another key leaves the screen and the scorecard as they were, and the next n asks again" {
-  var app = season_after(7, five_wells)
+  var app = game_after(7, :season, five_wells)
   before = type_keys(edit app, "").runs()
   expect type_keys(edit app, each("nr", "rt", "sn", "ny", "nq", "n\x1bn")).runs() == before
 
@@ -47,7 +44,7 @@ test "another key leaves the screen and the scorecard as they were, and the next
 }
 
 test "with no question open, q quits a finished season at once" {
-  var app = season_after(7, "{five_wells}{each("", "nq", "?", "t")}")
+  var app = game_after(7, :season, "{five_wells}{each("", "nq", "?", "t")}")
   expect send_event(edit app, :key(:char('q'), :plain)).1
 }
 
@@ -61,7 +58,7 @@ test "after a single valley's well, n, r and s act at once" {
 
 test "no single key loses a finished season's scorecard, on the map or in a dialog" {
   set_time_limit(120s)
-  before = season_after(7, "{five_wells}{each("", "?", "t")}")
+  before = game_after(7, :season, "{five_wells}{each("", "?", "t")}")
   for event in every_key() {
     var app = copy before
     _ = send_event(edit app, event)
@@ -72,7 +69,8 @@ test "no single key loses a finished season's scorecard, on the map or in a dial
 test "at the question, every key but the same one and the terminal's own only cancels" {
   set_time_limit(120s)
   (letter, next) = each(('n', App.new(12)), ('r', App.new(7, :season)), ('s', App.new(12, :season)))
-  (finished, asked) = (season_after(7, five_wells), season_after(7, "{five_wells}{letter}"))
+  (finished, asked) =
+    (game_after(7, :season, five_wells), game_after(7, :season, "{five_wells}{letter}"))
   for event in every_key() {
     var app = copy asked
     expect send_event(edit app, event).1 == (event is :key(:char('c'), :ctrl))

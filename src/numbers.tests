@@ -5,8 +5,7 @@ import extra/tui { Frame }
 import ./app { App, Layer }
 import ./depth { Depth }
 import ./grid { Direction, Grid, Plot }
-import ./player { Side, type_keys }
-import ./season { season_after, whole_season }
+import ./player { Side, game_after, type_keys, whole_season }
 import ./valley { Ground, Valley }
 
 // A column and a row of the map.
@@ -212,7 +211,7 @@ test "no window is so narrow that a number outside the map turns into another" {
 }
 
 test "nor is one so narrow that a season's purse, score or lead turns into another" {
-  var app = season_after(7, each("d", "dwy", "dwynwy", whole_season))
+  var app = game_after(7, :season, each("d", "dwy", "dwynwy", whole_season))
   expect_no_cut_numbers(edit app)
 }
 

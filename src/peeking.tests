@@ -2,13 +2,12 @@
 // could peek at any village from the number of another, which changing the water alone wouldn't
 // show.
 import ./app { App }
-import ./player { every_key, send_event, type_keys }
+import ./player { every_key, game_after, send_event, type_keys }
 import ./scorecard { Format, Scorecard }
-import ./season { season_after }
 import ./valley
 
 test "p does nothing between villages or in a later one, over deep water or shallow" {
-  var app = season_after(7, each("wy", "wyL", "wyn", "wynL"))
+  var app = game_after(7, :season, each("wy", "wyL", "wyn", "wynL"))
   before = type_keys(edit app, "").runs()
   expect type_keys(edit app, "p").runs() == before
 }

@@ -1,21 +1,10 @@
 // Games that are started over with r, played by their keys at 80 by 24.
 import extra/term_ui as ui
 import ./app { App }
-import ./player { Presses, every_key, send_event, type_keys }
-import ./scorecard { Format }
-import ./scorecard_view { card_after }
-import ./season { season_after }
-
-const five_wells = "wynwynwynwynwy"
-
-// Types the keys in a window that's quick to draw.
-fn game_after(first: u32, format: Format, keys: Str) -> App {
-  var app = App.new(first, format)
-  _ = type_keys(edit app, keys, size: (1, 1))
-  app
+import ./player {
+  Presses, card_after, every_key, five_wells, game_after, screen_after, send_event, type_keys,
 }
-
-fn screen_after(edit app: App, keys: Str) -> Text { type_keys(edit app, keys).text() }
+import ./scorecard { Format }
 
 // The keys have to leave the same screen and the same game as `--valley N` or `--season N` gives.
 fn expect_new_game(edit app: App, keys: Str, first: u32, format: Format) {
@@ -46,7 +35,7 @@ test "after a single valley's well, r gives a rematch, which the rival plays the
 }
 
 test "after a season's fifth well, r goes back to its first village" {
-  var app = season_after(7, five_wells)
+  var app = game_after(7, :season, five_wells)
   card = card_after(edit app, "t")
   expect card[9] == "Total 4824 7006"
 
@@ -58,7 +47,7 @@ test "after a season's fifth well, r goes back to its first village" {
 }
 
 test "a season that went on from the last number to 0 starts over where it began" {
-  var app = season_after(4_294_967_294, five_wells)
+  var app = game_after(4_294_967_294, :season, five_wells)
   expect screen_after(edit app, "").ends_with("Valley 2")
   expect_new_game(edit app, "rr", 4_294_967_294, :season)
 }

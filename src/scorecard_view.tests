@@ -1,15 +1,6 @@
 import ./app { App }
-import ./player { send_event, type_keys }
+import ./player { Press, card_after, five_wells, game_after, send_event, type_keys, whole_season }
 import ./scorecard { Format }
-import ./season { season_after, whole_season }
-
-// Returns the lines inside the dialog's frame that aren't blank, with single spaces between words.
-pub fn card_after(edit app: App, keys: Str, size: (Int, Int) = (80, 24)) -> List<Text> {
-  screen = type_keys(edit app, keys, size).text()
-  lines = screen.lines()
-    .filter_map(line => line.split_text("│").get(1).map(inside => inside.words().list().join(" ")))
-  lines.filter(line => not line.is_empty())
-}
 
 test "before the first well, the scorecard has no rows, and the purses are whole" {
   var app = App.new(7)
@@ -24,7 +15,7 @@ test "before the first well, the scorecard has no rows, and the purses are whole
 }
 
 test "the scorecard stays as it stood at the last well, until the next" {
-  var app = season_after(7, "dHHdwy{each("", "v", "n", "ndLd")}")
+  var app = game_after(7, :season, "dHHdwy{each("", "v", "n", "ndLd")}")
   expect card_after(edit app, "t")[2..6] == [
     "7 8.8 m 9.1 m $350 1418 9.5 m $200 1410",
     "Purse $2650 $2800",
@@ -51,7 +42,7 @@ test "in valley 8, the rival doesn't chase an estimate that's shallower than any
 }
 
 test "after a season's fifth well, it has five rows and the points for money" {
-  var app = season_after(7, whole_season)
+  var app = game_after(7, :season, whole_season)
   expect card_after(edit app, "t")[2..11] == [
     "7 8.8 m 9.1 m $350 1418 9.5 m $200 1410",
     "8 7.0 m 52.4 m $0 552 7.0 m $600 1460",
@@ -66,7 +57,7 @@ test "after a season's fifth well, it has five rows and the points for money" {
 }
 
 test "the widest scorecard is whole at 80 columns and at 60" {
-  var app = season_after(4_294_967_290, "{"dl".repeat(15)}wynwynwynwynwy")
+  var app = game_after(4_294_967_290, :season, "{"dl".repeat(15)}{five_wells}")
   wide = card_after(edit app, "t", (200, 60))
   expect wide.size == 12 and not wide.join("").contains("…")
   expect card_after(edit app, "", (each(80, 60), 24)) == wide
@@ -120,7 +111,7 @@ test "from 40 columns up, any scorecard has all that it must, and no number is c
 }
 
 test "the key that closes the scorecard does nothing else" {
-  before = season_after(7, "dHHdwy")
+  before = game_after(7, :season, "dHHdwy")
   var app = copy before
   _ = type_keys(edit app, "t{each("t", "n", "d", "v", "l", "?", "\r")}")
   expect app == before
@@ -134,16 +125,16 @@ test "s only closes the scorecard, even where it would start a season from the m
 }
 
 test "s on the scorecard doesn't lose a season's final scores" {
-  expect season_after(7, "{whole_season}ts") == season_after(7, whole_season)
+  expect game_after(7, :season, "{whole_season}ts") == game_after(7, :season, whole_season)
 }
 
 test "t only closes a question or the instructions" {
-  var app = season_after(7, "d{each("w", "q", "?")}t")
-  expect app == season_after(7, "d")
+  var app = game_after(7, :season, "d{each("w", "q", "?")}t")
+  expect app == game_after(7, :season, "d")
 }
 
 test "q closes the scorecard and asks about the season, and a second q quits" {
-  var app = season_after(7, "wyqyn")
+  var app = game_after(7, :season, "wyqyn")
   screen = type_keys(edit app, "tq").text()
   expect screen.contains("Quit and abandon this season?") and not screen.contains("Scorecard")
   expect send_event(edit app, :key(:char('q'), :plain)).1
@@ -155,7 +146,7 @@ test "in a short window, Page Down and Page Up scroll the scorecard" {
     ("\x1b[6~\x1b[6~", "Total", "Best site"),
     ("\x1b[6~\x1b[5~", "Best site", "Total"),
   )
-  var app = season_after(7, whole_season)
+  var app = game_after(7, :season, whole_season)
   card = card_after(edit app, "t{keys}", (60, 10)).join("\n")
   expect card.contains(shown) and not card.contains(hidden)
 }

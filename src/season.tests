@@ -7,10 +7,11 @@ import ./game
 import ./grid
 import ./referee
 import ./scorecard { Entry, Format }
-import ./player { Press, every_key, send_event, type_keys }
+import ./player {
+  Press, every_key, five_wells, game_after, keys_to, screen_after, send_event, type_keys,
+  whole_season,
+}
 import ./valley
-
-fn screen_after(edit app: App, keys: Str) -> Text { type_keys(edit app, keys).text() }
 
 // The rival scores 1530 in valley 7, with two boreholes and a well of 9.5 m.
 test "the well of a single valley says who won, beside the usual score" {
@@ -52,10 +53,9 @@ test "each of the rival's readings is the true depth and its estimate there, and
   _ = type_keys(edit app, "dHHdwyv")
   boreholes = (app.rival else panic("the well is dug")).boreholes
   for borehole in boreholes {
-    to_plot = "HHHHHHHHKKKK{"l".repeat(borehole.plot.column)}{"j".repeat(borehole.plot.row)}"
     truth = depth.text(land.water.at(borehole.plot))
     expect depth.text(borehole.depth) == truth
-    _ = type_keys(edit app, to_plot, size: (1, 1))
+    _ = type_keys(edit app, keys_to(borehole.plot), size: (1, 1))
     expect screen_after(edit app, "").contains("The rival estimated {truth} ± 0.0 m.")
   }
 
@@ -63,16 +63,6 @@ test "each of the rival's readings is the true depth and its estimate there, and
   expect app.card.villages[0].rival.spent == spent and 0 < spent <= 800
   expect app.card.purse(:rival) == 800 - spent
 }
-
-// Types the keys in a window that's quick to draw.
-pub fn season_after(first: u32, keys: Str) -> App {
-  var app = App.new(first, :season)
-  _ = type_keys(edit app, keys, size: (1, 1))
-  app
-}
-
-// Drills twice in valley 7, and then digs at the center of each of the other four.
-pub const whole_season = "dHHdwynwynwynwynwy"
 
 test "a season's purse pays for the boreholes, and carries on to the next village" {
   var app = App.new(7, :season)
@@ -92,7 +82,7 @@ test "a season's purse pays for the boreholes, and carries on to the next villag
 }
 
 test "a season scores each well for its depth, and the money once" {
-  var app = season_after(7, whole_season)
+  var app = game_after(7, :season, whole_season)
   expect app.card.villages.map(
     village => (village.valley_number, village.best_site, village.player)
   )
@@ -109,16 +99,16 @@ test "a season scores each well for its depth, and the money once" {
 }
 
 test "n does nothing before a village's well, and gives a single valley after the fifth" {
-  expect season_after(7, "dn") == season_after(7, "d")
-  expect season_after(7, "wynn") == season_after(7, "wyn")
+  expect game_after(7, :season, "dn") == game_after(7, :season, "d")
+  expect game_after(7, :season, "wynn") == game_after(7, :season, "wyn")
 
-  var app = season_after(7, whole_season)
+  var app = game_after(7, :season, whole_season)
   screen = screen_after(edit app, "nn")
   expect app == App.new(12) and screen.contains("$800 left") and not screen.contains("Village")
 }
 
 test "a season's valleys go on from the last number to 0" {
-  var app = season_after(4_294_967_294, "wynwyn")
+  var app = game_after(4_294_967_294, :season, "wynwyn")
   screen = screen_after(edit app, "")
   expect screen.contains("Village 3 of 5") and screen.ends_with("Valley 0")
   expect app.game.ground() == valley.generate(0).ground
@@ -126,7 +116,7 @@ test "a season's valleys go on from the last number to 0" {
 
 test "the whole purse can go on one village, and the rival plays just as it would have" {
   set_time_limit(120s)
-  var app = season_after(7, "HHHH{"dl".repeat(20)}")
+  var app = game_after(7, :season, "HHHH{"dl".repeat(20)}")
   expect app.game.money == 200 and app.rig == grid.center
   expect screen_after(edit app, "d").contains("It costs $250 to drill here, and you have $200.")
   expect screen_after(edit app, "LLLLhdld")
@@ -138,7 +128,7 @@ test "the whole purse can go on one village, and the rival plays just as it woul
 
   expect screen_after(edit app, "wynd").contains("to drill here, and you have $0.")
   _ = type_keys(edit app, "wynwynwynwy", size: (1, 1))
-  thrifty = season_after(7, whole_season)
+  thrifty = game_after(7, :season, whole_season)
   expect app.card.is_finished() and app.rival == thrifty.rival
   expect app.card.villages.map(village => village.rival)
     == thrifty.card.villages.map(village => village.rival)
@@ -147,12 +137,12 @@ test "the whole purse can go on one village, and the rival plays just as it woul
 const q = tui.Event.key(:char('q'), :plain)
 
 test "q quits at once before a season's first borehole or well, and after its fifth well" {
-  var app = season_after(7, each("", "l", whole_season))
+  var app = game_after(7, :season, each("", "l", whole_season))
   expect send_event(edit app, q).1
 }
 
 test "in between, q asks about the season, y cancels, and a second q quits" {
-  before = season_after(7, each("d", "wy", "wyn", "wynd", "wynwynwynwyn"))
+  before = game_after(7, :season, each("d", "wy", "wyn", "wynd", "wynwynwynwyn"))
   var app = copy before
   expect screen_after(edit app, "q").contains("Quit and abandon this season?")
   expect not screen_after(edit app, "y").contains("Quit") and app == before
@@ -161,7 +151,7 @@ test "in between, q asks about the season, y cancels, and a second q quits" {
 
 test "between villages, no single key but Ctrl-C quits, and none loses the season" {
   set_time_limit(120s)
-  before = season_after(7, each("wy", "wyn"))
+  before = game_after(7, :season, each("wy", "wyn"))
   for event in every_key() {
     var app = copy before
     expect send_event(edit app, event).1 == (event is :key(:char('c'), :ctrl))
@@ -191,7 +181,7 @@ test "s is refused after a borehole, and the status line says why" {
 }
 
 test "s is refused all through a season" {
-  before = season_after(7, each("", "d", "wy", "wyv", "wyn"))
+  before = game_after(7, :season, each("", "d", "wy", "wyv", "wyn"))
   var app = copy before
   expect screen_after(edit app, each("s", "?s")).contains("You're already in a season.")
   expect (app.valley_number, app.game, app.card) == (before.valley_number, before.game, before.card)
@@ -215,7 +205,7 @@ test "no line is cut short at 80 by 24, even with the longest number and the wid
     (Format.season, "wynwynwynwy"),
     (Format.season, "wynwynwynwyq"),
     (Format.season, "wynwynwynwyr"),
-    (Format.season, "wynwynwynwynwy"),
+    (Format.season, five_wells),
   )
   var app = App.new(4_294_967_290, format)
   screen = screen_after(edit app, keys)

@@ -7,7 +7,7 @@ import ./app { App, Layer }
 import ./depth
 import ./grid { Grid, Plot }
 import ./palette { Paint }
-import ./player { Side, type_keys }
+import ./player { Side, keys_to, type_keys }
 import ./survey
 import ./valley { Valley }
 
@@ -31,10 +31,6 @@ fn cells_of(frame: Frame) -> List<List<Cell>> {
     cells.grow_to(frame.columns, Cell { text: " ", style: Style {} })
     cells
   })
-}
-
-fn keys_to(plot: Plot) -> Text {
-  "{"H".repeat(8)}KKKK{"l".repeat(plot.column)}{"j".repeat(plot.row)}"
 }
 
 type Sites = List<Plot> where 1 <= it.size <= 8

@@ -1,23 +1,18 @@
 // A Session runs the view with no terminal.
 import colors
-import extra/tui { Frame }
+import extra/tui
 import ./depth
 import ./fixtures { sloping_valley }
 import ./grid { Grid }
-import ./player { Press, Presses, Side, every_key, send_event, type_keys }
-import ./season { season_after, whole_season }
+import ./player {
+  Press, Presses, Side, every_key, game_after, render, screen_after, send_event, slope_frame,
+  slope_screen, type_keys, whole_season,
+}
 import ./survey { Sample }
 import ./valley { Valley }
 
-fn frame_after(keys: Str, land: Valley = sloping_valley(), size: (Int, Int) = (80, 24)) -> Frame {
-  var app = App.in_valley(1, land)
-  type_keys(edit app, keys, size)
-}
-
-fn screen_after(keys: Str) -> Text { frame_after(keys).text() }
-
 // Returns the colors and symbols of the map alone.
-fn map_after(keys: Str) -> List<List<tui.Run>> { copy frame_after(keys).runs()[1..21] }
+fn slope_map(keys: Str) -> List<List<tui.Run>> { copy slope_frame(keys).runs()[1..21] }
 
 test "arrows and letters move the rig, and Shift moves it further" {
   (keys, plot) = each(
@@ -32,29 +27,30 @@ test "arrows and letters move the rig, and Shift moves it further" {
     ("HJ", "16,16"),
     ("LLLLLKKK", "40,1"),
   )
-  expect screen_after(keys).contains("Plot {plot}")
+  expect slope_screen(keys).contains("Plot {plot}")
 }
 
 test "the status line names the ground under the rig, and its price" {
-  expect screen_after("").contains("soil, $100 to drill")
-  expect screen_after("KKj").contains("gravel, $150 to drill")
-  expect screen_after("KK").contains("rock, $250 to drill")
+  expect slope_screen("").contains("soil, $100 to drill")
+  expect slope_screen("KKj").contains("gravel, $150 to drill")
+  expect slope_screen("KK").contains("rock, $250 to drill")
 }
 
 test "drilling takes the money and reports the reading" {
-  expect screen_after("").contains("$800 left") and screen_after("").contains("no estimate")
-  expect screen_after("d").contains("$700 left") and screen_after("d").contains("Water at 31.0 m.")
-  expect screen_after("dlh").contains("soil, drilled. Estimated depth 31.0 m ± 0.0 m.")
-  expect screen_after("dl").contains("Estimated depth 31.0 m ± 2.1 m.")
-  expect screen_after("dh ").contains("30.0 m, where the map said 31.0 m ± 2.1 m. Your best yet!")
-  expect not screen_after("dl ").contains("best yet")
+  expect slope_screen("").contains("$800 left") and slope_screen("").contains("no estimate")
+  expect slope_screen("d").contains("$700 left") and slope_screen("d").contains("Water at 31.0 m.")
+  expect slope_screen("dlh").contains("soil, drilled. Estimated depth 31.0 m ± 0.0 m.")
+  expect slope_screen("dl").contains("Estimated depth 31.0 m ± 2.1 m.")
+  expect slope_screen("dh ").contains("30.0 m, where the map said 31.0 m ± 2.1 m. Your best yet!")
+  expect not slope_screen("dl ").contains("best yet")
 }
 
 test "a reading is the best yet only if it's shallower than all of the others" {
-  expect screen_after("dkd").contains("best yet") and not screen_after("djd").contains("best yet")
+  expect slope_screen("dkd").contains("best yet") and not slope_screen("djd").contains("best yet")
 
   level = Valley { ..sloping_valley(), water: Grid.of(_ => depth.Depth(300)) }
-  expect not frame_after("dld", level).text().contains("best yet")
+  var app = App.in_valley(1, level)
+  expect not screen_after(edit app, "dld").contains("best yet")
 }
 
 test "an estimate that follows a steep trend stops at 4.0 m, and one that's deeper stays" {
@@ -76,43 +72,43 @@ test "an estimate stops at 76.0 m, on the status line, at the well's question an
 }
 
 test "a refusal says why, and costs nothing" {
-  expect screen_after("dd").contains("already drilled") and screen_after("dd").contains("$700 left")
-  expect screen_after("KKdldldld").contains("It costs $250 to drill here, and you have $50.")
+  expect slope_screen("dd").contains("already drilled") and slope_screen("dd").contains("$700 left")
+  expect slope_screen("KKdldldld").contains("It costs $250 to drill here, and you have $50.")
 }
 
 test "with too little money, a drilled plot still says so, and no plot has a price after the well" {
-  expect screen_after("KKdldldd").contains("already drilled")
-  expect screen_after("KKdldldh").contains("rock, drilled.")
-  expect screen_after("KKdldldwyl").contains("Plot 24,1: rock. True depth")
+  expect slope_screen("KKdldldd").contains("already drilled")
+  expect slope_screen("KKdldldh").contains("rock, drilled.")
+  expect slope_screen("KKdldldwyl").contains("Plot 24,1: rock. True depth")
 }
 
 test "v and Tab switch between the two maps" {
-  expect ui.highlighted_text(frame_after("d")).contains("Estimate")
-  expect ui.highlighted_text(frame_after("dv")).contains("Uncertainty")
-  expect map_after("dv") != map_after("d")
-  expect map_after("d\t") == map_after("dv") and map_after("dvv") == map_after("d")
+  expect ui.highlighted_text(slope_frame("d")).contains("Estimate")
+  expect ui.highlighted_text(slope_frame("dv")).contains("Uncertainty")
+  expect slope_map("dv") != slope_map("d")
+  expect slope_map("d\t") == slope_map("dv") and slope_map("dvv") == slope_map("d")
 }
 
 test "each sample recolors both maps, even far from the rig" {
   layer = each("", "v")
-  expect map_after("{layer}d")[18] != map_after(layer)[18]
-  expect map_after("{layer}dHHd")[18] != map_after("{layer}dHH")[18]
+  expect slope_map("{layer}d")[18] != slope_map(layer)[18]
+  expect slope_map("{layer}dHHd")[18] != slope_map("{layer}dHH")[18]
 }
 
 test "the map marks the rig, and each borehole with its reading" {
-  expect screen_after("").lines()[11].find('+') == 41
-  expect screen_after("dHHdK").contains("●31.0") and screen_after("dHHdK").contains("●21.0")
+  expect slope_screen("").lines()[11].find('+') == 41
+  expect slope_screen("dHHdK").contains("●31.0") and slope_screen("dHHdK").contains("●21.0")
 }
 
 test "the borehole under the rig doesn't put its reading beside another borehole" {
   // The first finds 31.0 m, and the one to its northwest finds 29.9 m.
-  screen = screen_after("dkhdjl")
+  screen = slope_screen("dkhdjl")
   expect screen.contains("●29.9") and not screen.contains("●31.0")
 }
 
 test "in a short window, two boreholes in one cell show the reading of the one under the rig" {
   (keys, shown, hidden) = each(("djd", "31.1", "31.0"), ("djdk", "31.0", "31.1"))
-  map_rows = frame_after(keys, size: (80, 14)).text().lines()[1..11].join("\n")
+  map_rows = slope_frame(keys, size: (80, 14)).text().lines()[1..11].join("\n")
   expect map_rows.contains(shown) and not map_rows.contains(hidden)
 }
 
@@ -127,38 +123,40 @@ test "the rig doesn't seem to stand on a mark that's a plot away, even if they s
     ("wyk", "[+]", "", "33.9"),
   )
   (height, labels) = each((23, labels_at_23), (24, labels_at_24))
-  screen = frame_after(keys, valley.generate(7), (80, height)).text()
+  var app = App.new(7)
+  screen = type_keys(edit app, keys, (80, height)).text()
   map_rows = screen.lines()[1..height - 3].join("\n")
   expect map_rows.contains(rig)
   for label in ["33.9", "34.8"] { expect map_rows.contains(label) == labels.contains(label) }
 }
 
 test "a mark that the rig hid is back below it, once it moves on" {
-  screen = frame_after("dkk", valley.generate(7), (80, 23)).text()
+  var app = App.new(7)
+  screen = type_keys(edit app, "dkk", (80, 23)).text()
   expect screen.lines()[9].contains("[+]") and screen.lines()[10].contains("●33.9")
 }
 
 test "the legend has the scale of the map that's shown, and the prices" {
-  expect screen_after("").contains("0 m     20 m    40 m    60 m")
-  expect screen_after("v").contains("±0 m    ±8 m    ±16 m   ±24 m")
-  expect screen_after("").contains("soil $100  · gravel $150  ▲ rock $250")
-  expect screen_after("wy").contains("W your well  ★ best site  ● borehole")
+  expect slope_screen("").contains("0 m     20 m    40 m    60 m")
+  expect slope_screen("v").contains("±0 m    ±8 m    ±16 m   ±24 m")
+  expect slope_screen("").contains("soil $100  · gravel $150  ▲ rock $250")
+  expect slope_screen("wy").contains("W your well  ★ best site  ● borehole")
 }
 
 test "w asks before it digs the well, and any key but y is a no" {
-  expect screen_after("dlhw").contains("Dig the well here? Estimated depth 31.0 m ± 0.0 m.")
-  expect screen_after("dlw{each("n", "w", "d", "l", "q", "\r")}") == screen_after("dl")
+  expect slope_screen("dlhw").contains("Dig the well here? Estimated depth 31.0 m ± 0.0 m.")
+  expect slope_screen("dlw{each("n", "w", "d", "l", "q", "\r")}") == slope_screen("dl")
 }
 
 test "y with Alt or Ctrl is a no, and so is a Ctrl key that the terminal doesn't need" {
   key = each("\x1by", "\x19", "\x01", "\x08", "\x1b[1;5C")
-  expect screen_after("dlw{key}") == screen_after("dl")
-    and screen_after("?{key}") == screen_after("")
+  expect slope_screen("dlw{key}") == slope_screen("dl")
+    and slope_screen("?{key}") == slope_screen("")
 }
 
 test "Ctrl-C, Ctrl-Z and Ctrl-L are left to the terminal, and don't answer a prompt" {
   prompt = each("w", "?", "t", "dq", "dr")
-  expect screen_after("{prompt}{each("\x03", "\x1a", "\x0c")}") == screen_after(prompt)
+  expect slope_screen("{prompt}{each("\x03", "\x1a", "\x0c")}") == slope_screen(prompt)
 }
 
 // The game's own keys, the same with Ctrl or Alt, and anything else that a terminal can send.
@@ -167,14 +165,12 @@ type Input = press(Press) | press_with(Press, tui.Mods) | other(tui.Event)
 test "whatever is typed, only y at the question digs, and only n, s or r starts a valley" (
   inputs: List<Input>,
 ) {
-  var app = each(App.in_valley(1, sloping_valley()), season_after(1, whole_season))
+  var app = each(App.in_valley(1, sloping_valley()), game_after(1, :season, whole_season))
   var session = ui.Session.new((40, 8))
   for event in inputs.first_items(30).flat_map(events_of) {
     was = copy app
     session.send_event(event)
-    _ = session.render((edit provider) => with ui.View = edit provider {
-      show(edit app, :in_shades)
-    })
+    _ = render(edit session, edit app, :in_shades)
 
     is_yes = was.prompt is some(:confirm_well) and event is :key(:char('y' | 'Y'), :plain)
     is_n = was.prompt is none and event is :key(:char('n'), :plain)
@@ -212,13 +208,13 @@ fn events_of(input: Input) -> List<tui.Event> {
 }
 
 test "the well reveals the water, the best site and the score" {
-  screen = screen_after("dHHwy")
+  screen = slope_screen("dHHwy")
   expect screen.contains("Score 1320: 1180 depth + 140 money")
   expect screen.contains("It will do. Your well is 21.0 m deep, and the best site is 10.0 m.")
   expect screen.contains("[W]") and screen.contains("★10.0") and screen.contains("●31.0")
-  expect ui.highlighted_text(frame_after("dHHwy")).contains("True depth")
-  expect screen_after("dHHwyLLl").contains("True depth 32.0 m, estimated 31.0 m ± 2.1 m.")
-  expect screen_after("HHHHKKwy").contains("Perfect!")
+  expect ui.highlighted_text(slope_frame("dHHwy")).contains("True depth")
+  expect slope_screen("dHHwyLLl").contains("True depth 32.0 m, estimated 31.0 m ± 2.1 m.")
+  expect slope_screen("HHHHKKwy").contains("Perfect!")
 }
 
 test "the verdict goes by how much deeper the well is than the best site" {
@@ -233,36 +229,36 @@ test "the verdict goes by how much deeper the well is than the best site" {
     ("LLLLLL", "That's a long rope. Your well is 40.0 m"),
     ("LLLLLLj", "A weary haul. Your well is 40.1 m"),
   )
-  expect screen_after("HHHHKK{keys}wy").contains(verdict)
+  expect slope_screen("HHHHKK{keys}wy").contains(verdict)
 }
 
 test "the true map is shown only once the well is dug, and doesn't depend on the boreholes" {
-  expect not screen_after("dvv").contains("True depth")
-  expect map_after("dwy")[18] == map_after("wy")[18]
-  expect map_after("dwyvv")[18] == map_after("d")[18] and map_after("dwy")[18] != map_after("d")[18]
-  expect map_after("dwyvvvv") == map_after("dwy")
+  expect not slope_screen("dvv").contains("True depth")
+  expect slope_map("dwy")[18] == slope_map("wy")[18]
+  expect slope_map("dwyvv")[18] == slope_map("d")[18] and slope_map("dwy")[18] != slope_map("d")[18]
+  expect slope_map("dwyvvvv") == slope_map("dwy")
 }
 
 test "after the well, there's no more drilling or digging" {
-  screen = screen_after("wyl{each("d", "wy")}")
+  screen = slope_screen("wyl{each("d", "wy")}")
   expect screen.contains("the survey is over") and screen.contains("Score 1140:")
 }
 
 test "n starts the next valley, but never in the middle of a game" {
-  expect screen_after("dn") == screen_after("d")
-  expect screen_after("dwyn").contains("Valley 2") and screen_after("dwyn").contains("$800 left")
+  expect slope_screen("dn") == slope_screen("d")
+  expect slope_screen("dwyn").contains("Valley 2") and slope_screen("dwyn").contains("$800 left")
 }
 
 test "? shows all of the instructions, and the key that closes them does nothing else" {
-  expect screen_after("?").contains("has $800") and screen_after("?").contains("Press any key")
-  expect screen_after("?")
+  expect slope_screen("?").contains("has $800") and slope_screen("?").contains("Press any key")
+  expect slope_screen("?")
     .contains("You score 20 for each meter that the well is shallower than 80 m,")
-  expect screen_after("?").contains("1 for each $5 left.")
-  expect screen_after("?{each("d", "w", "l", "?")}") == screen_after("")
+  expect slope_screen("?").contains("1 for each $5 left.")
+  expect slope_screen("?{each("d", "w", "l", "?")}") == slope_screen("")
 }
 
 test "the instructions give the prices and depths, explain the season and the rival, and fit at 80 by 24" {
-  screen = screen_after("?")
+  screen = slope_screen("?")
   inside =
     screen.lines().filter_map(line => line.split_text("│").get(1).map(text => "{text.trim()}"))
   words = inside.join(" ")
@@ -281,13 +277,13 @@ test "the instructions give the prices and depths, explain the season and the ri
 }
 
 test "the header says when no more boreholes can be paid for" {
-  expect not screen_after("dldldldldldld").contains("time to dig")
-  expect screen_after("dldldldldldldld").contains("$0 left: time to dig the well")
-  expect screen_after("KKdldld").contains("$50 left: time to dig the well")
+  expect not slope_screen("dldldldldldld").contains("time to dig")
+  expect slope_screen("dldldldldldldld").contains("$0 left: time to dig the well")
+  expect slope_screen("KKdldld").contains("$50 left: time to dig the well")
 }
 
 test "the keys and the valley's number fit side by side" {
-  expect not screen_after(each("", "w", "wy", "dq", "dr")).contains("…")
+  expect not slope_screen(each("", "w", "wy", "dq", "dr")).contains("…")
   var app = App.new(u32.max_value())
   frame = type_keys(edit app, "", paint: :in_shades)
   expect frame.text().contains("q quit") and frame.text().contains("Valley 4294967295")
@@ -303,8 +299,7 @@ fn play(
   var session = ui.Session.new(size), drilled = List<Sample>()
   screens = presses.map(press => {
     session.send_keys(press.keys)
-    frame =
-      session.render((edit provider) => with ui.View = edit provider { show(edit app, paint) })
+    frame = render(edit session, edit app, paint)
     for borehole in app.game.boreholes { drilled.push_unique(borehole) }
     frame.runs()
   })
@@ -375,7 +370,7 @@ const tour: List<Press> = [
   :help,
 ]
 
-expect screen_after(tour.map(press => "{press.keys}").join("")).contains("time to dig the well")
+expect slope_screen(tour.map(press => "{press.keys}").join("")).contains("time to dig the well")
 
 test "no screen peeks on a tour of the game, in a tiny, usual or large window, with any paint" {
   size = each((12, 6), (80, 24), (200, 60))
@@ -389,7 +384,7 @@ test "no screen peeks on the tour, even if the hidden water is as shallow or as 
 }
 
 test "no screen peeks in a season's later village, where the rival has already shown its hand" {
-  card = season_after(7, "dHHdwyn").card
+  card = game_after(7, :season, "dHHdwyn").card
   land = valley.generate(8)
   (screens, _, drilled) = play(App.in_valley(8, land, card), tour, (80, 24), :in_color(35))
   other = App.in_valley(8, with_other_water(land, drilled, each(OtherWater.all)), card)
@@ -462,8 +457,8 @@ test "any keys work in a window of any size, and the size doesn't change the gam
 }
 
 test "in a short window, Page Down scrolls the instructions" {
-  expect not frame_after("?", size: (50, 14)).text().contains("Press any key")
-  expect frame_after("?\x1b[6~\x1b[6~", size: (50, 14)).text().contains("Press any key")
+  expect not slope_frame("?", size: (50, 14)).text().contains("Press any key")
+  expect slope_frame("?\x1b[6~\x1b[6~", size: (50, 14)).text().contains("Press any key")
 }
 
 test "a borehole costs the price that the status line showed" (number: u32, presses: Presses) {
@@ -490,13 +485,13 @@ test "a step that comes at the wrong time does nothing" {
 }
 
 test "a window that's a little too narrow doesn't cut the price of rock to $25" {
-  legend = "{frame_after("", size: (each(72, 73), 24)).text().lines()[21]}"
+  legend = "{slope_frame("", size: (each(72, 73), 24)).text().lines()[21]}"
   expect legend.contains("$150") and not legend.contains("$2")
 }
 
 test "the rig and the chosen map stay put through other keys" {
   keys = each("d", "dd", "vv", "? ", "wn", "n")
-  frame = frame_after("dHv{keys}k")
+  frame = slope_frame("dHv{keys}k")
   expect frame.text().contains("Plot 16,10") and ui.highlighted_text(frame).contains("Uncertainty")
 }
 
