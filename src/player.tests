@@ -6,6 +6,7 @@ import ./fixtures { sloping_valley }
 import ./grid { Plot }
 import ./palette { Paint }
 import ./scorecard { Format }
+import ./survey { Sample }
 import ./view
 
 pub table Press  | keys: Str {
@@ -86,6 +87,24 @@ pub fn card_after(edit app: App, keys: Str, size: (Int, Int) = (80, 24)) -> List
   lines = screen.lines()
     .filter_map(line => line.split_text("│").get(1).map(inside => inside.words().list().join(" ")))
   lines.filter(line => not line.is_empty())
+}
+
+// Returns the styled screen after each press, the app as it's left, and the boreholes of every try.
+pub fn play(
+  take app: App,
+  presses: [Press],
+  size: (Int, Int),
+  paint: Paint,
+) -> (List<List<List<tui.Run>>>, App, List<Sample>) {
+  var session = ui.Session.new(size), drilled = List<Sample>()
+  screens = presses.map(press => {
+    session.send_keys(press.keys)
+    frame = render(edit session, edit app, paint)
+    for borehole in app.game.boreholes { drilled.push_unique(borehole) }
+    frame.runs()
+  })
+
+  (screens, app, drilled)
 }
 
 const named_keys: List<Key> = [

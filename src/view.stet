@@ -189,7 +189,7 @@ fn who_leads(app: App) -> Text? {
   if app.is_over() { app.card.standing() } else { none }
 }
 
-fn key_hints(app: App) -> Str {
+pub fn key_hints(app: App) -> Str {
   if app.prompt is some(:confirm_well) {
     return "y dig it and end the survey  any other key cancels"
   }

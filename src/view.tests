@@ -5,10 +5,9 @@ import ./depth
 import ./fixtures { sloping_valley }
 import ./grid { Grid }
 import ./player {
-  Press, Presses, Side, every_key, game_after, render, screen_after, send_event, slope_frame,
+  Press, Presses, Side, every_key, game_after, play, render, screen_after, send_event, slope_frame,
   slope_screen, type_keys, whole_season,
 }
-import ./survey { Sample }
 import ./valley { Valley }
 
 // Returns the colors and symbols of the map alone.
@@ -289,161 +288,6 @@ test "the keys and the valley's number fit side by side" {
   expect frame.text().contains("q quit") and frame.text().contains("Valley 4294967295")
 }
 
-// Returns the styled screen after each press, the app as it's left, and the boreholes of every try.
-fn play(
-  take app: App,
-  presses: [Press],
-  size: (Int, Int),
-  paint: Paint,
-) -> (List<List<List<tui.Run>>>, App, List<Sample>) {
-  var session = ui.Session.new(size), drilled = List<Sample>()
-  screens = presses.map(press => {
-    session.send_keys(press.keys)
-    frame = render(edit session, edit app, paint)
-    for borehole in app.game.boreholes { drilled.push_unique(borehole) }
-    frame.runs()
-  })
-
-  (screens, app, drilled)
-}
-
-// Water that's as shallow or as deep as can be sets off any hint that's kept for a rare depth.
-type OtherWater = upside_down | shallowest | deepest
-
-// Changes the water everywhere but at the boreholes.
-fn with_other_water(land: Valley, drilled: [Sample], other: OtherWater) -> Valley {
-  var water = Grid.of(plot => depth.Depth(match other {
-    :upside_down => depth.shallowest + depth.deepest - land.water.at(plot)
-    :shallowest => depth.shallowest
-    :deepest => depth.deepest
-  }))
-
-  for borehole in drilled { water.set(borehole.plot, borehole.depth) }
-  Valley { ..land, water }
-}
-
-fn expect_no_peeking(
-  land: Valley,
-  presses: [Press],
-  size: (Int, Int),
-  paint: Paint,
-  other: OtherWater = :upside_down,
-) {
-  (screens, _, drilled) = play(App.in_valley(1, land), presses, size, paint)
-  expect play(App.in_valley(1, with_other_water(land, drilled, other)), presses, size, paint).0
-    == screens
-}
-
-// Shows both maps, the instructions, the scorecard and the well's question, before the first
-// borehole and until the money has run out.
-const tour: List<Press> = [
-  :switch_map,
-  :switch_map,
-  :propose_well,
-  :north,
-  :help,
-  :north,
-  :scorecard,
-  :north,
-  :drill,
-  :drill,
-  :switch_map,
-  :far_north,
-  :far_north,
-  :drill,
-  :west,
-  :next_valley,
-  :switch_map,
-  :move_and_drill,
-  :propose_well,
-  :south,
-  :far_south,
-  :move_and_drill,
-  :move_and_drill,
-  :move_and_drill,
-  :move_and_drill,
-  :move_and_drill,
-  :move_and_drill,
-  :switch_map,
-  :scorecard,
-  :north,
-  :help,
-]
-
-expect slope_screen(tour.map(press => "{press.keys}").join("")).contains("time to dig the well")
-
-test "no screen peeks on a tour of the game, in a tiny, usual or large window, with any paint" {
-  size = each((12, 6), (80, 24), (200, 60))
-  paint = each(Paint.in_color(35), :in_color(100), :in_shades)
-  expect_no_peeking(valley.generate(7), tour, size, paint)
-}
-
-test "no screen peeks on the tour, even if the hidden water is as shallow or as deep as can be" {
-  other = each(OtherWater.shallowest, :deepest)
-  expect_no_peeking(valley.generate(7), tour, (80, 24), :in_color(35), other)
-}
-
-test "no screen peeks in a season's later village, where the rival has already shown its hand" {
-  card = game_after(7, :season, "dHHdwyn").card
-  land = valley.generate(8)
-  (screens, _, drilled) = play(App.in_valley(8, land, card), tour, (80, 24), :in_color(35))
-  other = App.in_valley(8, with_other_water(land, drilled, each(OtherWater.all)), card)
-  expect play(other, tour, (80, 24), :in_color(35)).0 == screens
-}
-
-test "until the well is dug, no screen depends on water that wasn't drilled" (
-  number: u32,
-  drawn: Presses,
-  width: Side,
-  height: Side,
-  support: colors.ColorSupport,
-) {
-  set_time_limit(120s)
-  presses = drawn.filter(press => press is not :dig_well)
-  land = valley.generate(number)
-  expect_no_peeking(land, presses, (80, 24), :in_color(35))
-  expect_no_peeking(land, presses, (width, height), palette.paint_for(support))
-}
-
-// The number is enough to make the water again, so it would be another way to peek.
-test "nothing depends on the valley's number, but the last line, which gives it" {
-  paint = each(Paint.in_color(35), :in_shades)
-  land = valley.generate(7)
-  (screens, others) = (
-    play(App.in_valley(7, land), tour, (80, 24), paint).0,
-    play(App.in_valley(8, land), tour, (80, 24), paint).0,
-  )
-  for at, screen in screens { expect screen[..23] == others[at][..23] }
-}
-
-test "no key on the keyboard says anything about water that wasn't drilled" {
-  set_time_limit(120s)
-  keys = each("", "Hd", "HdL", "HdLw", "HdL?", "HdLq", "HdLr", "Hdldldldldldldldl")
-  land = valley.generate(7)
-  var surveyed = App.in_valley(7, land)
-  _ = type_keys(edit surveyed, keys)
-
-  // The numbers would give it away too: at the center, valley 75 has 6.1 m and valley 49 has 62.4
-  // m.
-  var shallow = App.in_valley(75, with_other_water(land, surveyed.game.boreholes, :shallowest))
-  var deep = App.in_valley(49, with_other_water(land, surveyed.game.boreholes, :deepest))
-  _ = type_keys(edit shallow, keys)
-  _ = type_keys(edit deep, keys)
-
-  for event in every_key() {
-    var app = copy shallow, other = copy deep
-    (frame, has_quit) = send_event(edit app, event)
-    (other_frame, other_has_quit) = send_event(edit other, event)
-    expect has_quit == other_has_quit
-    expect (app.game.money, app.is_over()) == (other.game.money, other.is_over())
-    if app.game.money < surveyed.game.money or app.is_over() { continue }
-
-    // The last line has the valley's number.
-    expect frame.runs()[..frame.rows - 1] == other_frame.runs()[..frame.rows - 1]
-    expect key_hints(app) == key_hints(other)
-  }
-}
-
 test "any keys work in a window of any size, and the size doesn't change the game" (
   number: u32,
   presses: Presses,
@@ -493,13 +337,6 @@ test "the rig and the chosen map stay put through other keys" {
   keys = each("d", "dd", "vv", "? ", "wn", "n")
   frame = slope_frame("dHv{keys}k")
   expect frame.text().contains("Plot 16,10") and ui.highlighted_text(frame).contains("Uncertainty")
-}
-
-test "b and x do nothing, over deep water or shallow" {
-  keys = each("", "HH")
-  var app = App.new(7)
-  before = type_keys(edit app, keys).runs()
-  expect type_keys(edit app, each("b", "x")).runs() == before
 }
 
 test "q doesn't throw a survey away, but asks first" {
