@@ -81,6 +81,13 @@ pub fn game_after(first: u32, format: Format, keys: Str) -> App {
   app
 }
 
+// The keys have to leave the same screen and the same game as `--valley N` or `--season N` gives.
+pub fn expect_new_game(edit app: App, keys: Str, first: u32, format: Format) {
+  var fresh = App.new(first, format)
+  expect type_keys(edit app, keys).runs() == type_keys(edit fresh, "").runs()
+  expect app == fresh
+}
+
 // Returns the lines inside the dialog's frame that aren't blank, with single spaces between words.
 pub fn card_after(edit app: App, keys: Str, size: (Int, Int) = (80, 24)) -> List<Text> {
   screen = type_keys(edit app, keys, size).text()

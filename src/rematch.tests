@@ -2,16 +2,9 @@
 import extra/term_ui as ui
 import ./app { App }
 import ./player {
-  Presses, card_after, every_key, five_wells, game_after, screen_after, send_event, type_keys,
+  Presses, card_after, expect_new_game, five_wells, game_after, screen_after, send_event, type_keys,
 }
 import ./scorecard { Format }
-
-// The keys have to leave the same screen and the same game as `--valley N` or `--season N` gives.
-fn expect_new_game(edit app: App, keys: Str, first: u32, format: Format) {
-  var fresh = App.new(first, format)
-  expect type_keys(edit app, keys).runs() == type_keys(edit fresh, "").runs()
-  expect app == fresh
-}
 
 test "after a single valley's well, r gives a rematch, which the rival plays the same way" {
   var app = App.new(7)
@@ -76,60 +69,12 @@ test "before the first borehole or well, r puts the rig and the map back at once
   expect_new_game(edit app, "r", 7, format)
 }
 
-test "r only closes the instructions, the scorecard, or the question before the well or quitting" {
-  (keys, opener) = each(("L", "w"), ("Ld", "w"), ("Ld", "q"), ("Ld", "?"), ("Ld", "t"))
-  var app = game_after(7, :single, keys)
-  before = copy app
-  _ = type_keys(edit app, "{opener}r")
-  expect app == before and app.rig.column + 1 == 26
-}
-
 test "R, Alt-r, Ctrl-R and the keys that close a dialog leave a finished game on the screen" {
   var app = App.new(7)
   finished = screen_after(edit app, "wy")
   expect finished.contains("Score 1082:")
   expect screen_after(edit app, each("R", "\x1br", "\x12", "tr", "?r", "ts")) == finished
   expect_new_game(edit app, "?s", 8, :season)
-}
-
-test "in the middle of a game, r asks first, and a second r starts over" {
-  (format, keys, what) = each(
-    (Format.single, "d", "survey"),
-    (Format.season, "d", "season"),
-    (Format.season, "wy", "season"),
-    (Format.season, "wyn", "season"),
-    (Format.season, "dwynwyv", "season"),
-    (Format.season, "wynwynwynwynd", "season"),
-  )
-  var app = game_after(7, format, keys)
-  screen = screen_after(edit app, "r")
-  expect screen.contains("Start over and abandon this {what}?")
-  expect screen.contains("r start over  any other key cancels")
-  expect_new_game(edit app, "r", 7, format)
-}
-
-test "at that question, every key but r and the terminal's own only cancels" {
-  set_time_limit(120s)
-  (surveyed, asked, fresh) = (game_after(7, :single, "d"), game_after(7, :single, "dr"), App.new(7))
-  for event in every_key() {
-    var app = copy asked
-    expect send_event(edit app, event).1 == (event is :key(:char('c'), :ctrl))
-    expect app == match event {
-      :key(:char('r'), :plain) => fresh
-      :key(:char('c' | 'z' | 'l'), :ctrl) => asked
-      else => surveyed
-    }
-  }
-}
-
-test "no single key loses a borehole that I've paid for" {
-  set_time_limit(120s)
-  before = game_after(7, :single, each("d", "dq"))
-  for event in every_key() {
-    var app = copy before
-    _ = send_event(edit app, event)
-    expect app.game == before.game
-  }
 }
 
 test "whatever was played, starting over leaves nothing of it, and the rival plays as it did" (

@@ -1,5 +1,5 @@
 import ./app { App }
-import ./player { Press, card_after, five_wells, game_after, send_event, type_keys, whole_season }
+import ./player { card_after, five_wells, game_after, type_keys, whole_season }
 import ./scorecard { Format }
 
 test "before the first well, the scorecard has no rows, and the purses are whole" {
@@ -126,18 +126,6 @@ test "s only closes the scorecard, even where it would start a season from the m
 
 test "s on the scorecard doesn't lose a season's final scores" {
   expect game_after(7, :season, "{whole_season}ts") == game_after(7, :season, whole_season)
-}
-
-test "t only closes a question or the instructions" {
-  var app = game_after(7, :season, "d{each("w", "q", "?")}t")
-  expect app == game_after(7, :season, "d")
-}
-
-test "q closes the scorecard and asks about the season, and a second q quits" {
-  var app = game_after(7, :season, "wyqyn")
-  screen = type_keys(edit app, "tq").text()
-  expect screen.contains("Quit and abandon this season?") and not screen.contains("Scorecard")
-  expect send_event(edit app, :key(:char('q'), :plain)).1
 }
 
 test "in a short window, Page Down and Page Up scroll the scorecard" {

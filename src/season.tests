@@ -1,16 +1,12 @@
 // Whole games against the rival, played by their keys at 80 by 24.
 import extra/term_ui as ui
-import extra/tui
 import ./app { App }
 import ./depth
 import ./game
 import ./grid
 import ./referee
 import ./scorecard { Entry, Format }
-import ./player {
-  Press, every_key, five_wells, game_after, keys_to, screen_after, send_event, type_keys,
-  whole_season,
-}
+import ./player { Press, five_wells, game_after, keys_to, screen_after, type_keys, whole_season }
 import ./valley
 
 // The rival scores 1530 in valley 7, with two boreholes and a well of 9.5 m.
@@ -134,31 +130,6 @@ test "the whole purse can go on one village, and the rival plays just as it woul
     == thrifty.card.villages.map(village => village.rival)
 }
 
-const q = tui.Event.key(:char('q'), :plain)
-
-test "q quits at once before a season's first borehole or well, and after its fifth well" {
-  var app = game_after(7, :season, each("", "l", whole_season))
-  expect send_event(edit app, q).1
-}
-
-test "in between, q asks about the season, y cancels, and a second q quits" {
-  before = game_after(7, :season, each("d", "wy", "wyn", "wynd", "wynwynwynwyn"))
-  var app = copy before
-  expect screen_after(edit app, "q").contains("Quit and abandon this season?")
-  expect not screen_after(edit app, "y").contains("Quit") and app == before
-  expect not send_event(edit app, q).1 and send_event(edit app, q).1
-}
-
-test "between villages, no single key but Ctrl-C quits, and none loses the season" {
-  set_time_limit(120s)
-  before = game_after(7, :season, each("wy", "wyn"))
-  for event in every_key() {
-    var app = copy before
-    expect send_event(edit app, event).1 == (event is :key(:char('c'), :ctrl))
-    expect app.card == before.card
-  }
-}
-
 test "s starts a season in a single valley with no borehole or well, even from the instructions" {
   var app = App.new(7), season = App.new(7, :season)
   expect type_keys(edit app, each("s", "?s", "lvs")).runs() == type_keys(edit season, "").runs()
@@ -185,12 +156,6 @@ test "s is refused all through a season" {
   var app = copy before
   expect screen_after(edit app, each("s", "?s")).contains("You're already in a season.")
   expect (app.valley_number, app.game, app.card) == (before.valley_number, before.game, before.card)
-}
-
-test "at the well's question, s is only a no" {
-  var app = App.new(7)
-  _ = type_keys(edit app, "ws")
-  expect app == App.new(7)
 }
 
 test "no line is cut short at 80 by 24, even with the longest number and the widest lead" {

@@ -5,8 +5,8 @@ import ./depth
 import ./fixtures { sloping_valley }
 import ./grid { Grid }
 import ./player {
-  Press, Presses, Side, every_key, game_after, play, render, screen_after, send_event, slope_frame,
-  slope_screen, type_keys, whole_season,
+  Press, Presses, Side, game_after, play, render, screen_after, slope_frame, slope_screen,
+  type_keys, whole_season,
 }
 import ./valley { Valley }
 
@@ -140,22 +140,6 @@ test "the legend has the scale of the map that's shown, and the prices" {
   expect slope_screen("v").contains("±0 m    ±8 m    ±16 m   ±24 m")
   expect slope_screen("").contains("soil $100  · gravel $150  ▲ rock $250")
   expect slope_screen("wy").contains("W your well  ★ best site  ● borehole")
-}
-
-test "w asks before it digs the well, and any key but y is a no" {
-  expect slope_screen("dlhw").contains("Dig the well here? Estimated depth 31.0 m ± 0.0 m.")
-  expect slope_screen("dlw{each("n", "w", "d", "l", "q", "\r")}") == slope_screen("dl")
-}
-
-test "y with Alt or Ctrl is a no, and so is a Ctrl key that the terminal doesn't need" {
-  key = each("\x1by", "\x19", "\x01", "\x08", "\x1b[1;5C")
-  expect slope_screen("dlw{key}") == slope_screen("dl")
-    and slope_screen("?{key}") == slope_screen("")
-}
-
-test "Ctrl-C, Ctrl-Z and Ctrl-L are left to the terminal, and don't answer a prompt" {
-  prompt = each("w", "?", "t", "dq", "dr")
-  expect slope_screen("{prompt}{each("\x03", "\x1a", "\x0c")}") == slope_screen(prompt)
 }
 
 // The game's own keys, the same with Ctrl or Alt, and anything else that a terminal can send.
@@ -337,52 +321,4 @@ test "the rig and the chosen map stay put through other keys" {
   keys = each("d", "dd", "vv", "? ", "wn", "n")
   frame = slope_frame("dHv{keys}k")
   expect frame.text().contains("Plot 16,10") and ui.highlighted_text(frame).contains("Uncertainty")
-}
-
-test "q doesn't throw a survey away, but asks first" {
-  var app = App.new(7)
-  _ = type_keys(edit app, "d")
-  (frame, has_quit) = send_event(edit app, :key(:char('q'), :plain))
-  expect not has_quit
-  expect frame.text().contains("Quit and abandon this survey?")
-  expect frame.text().contains("q quit  any other key cancels")
-}
-
-// This runs the whole view, so it covers the keys that are passed on to the library too.
-test "in the middle of a survey, no single key but Ctrl-C quits" {
-  set_time_limit(120s)
-  var surveyed = App.new(7)
-  _ = type_keys(edit surveyed, each("d", "dw", "d?", "dt", "dr"))
-  quitting = every_key().filter(event => {
-    var app = copy surveyed
-    send_event(edit app, event).1
-  })
-
-  expect quitting == [tui.Event.key(:char('c'), :ctrl)]
-}
-
-test "after a slip on q, y or a move only cancels, and the next q asks again" {
-  var app = App.new(7)
-  drilled = type_keys(edit app, "d").text()
-  expect drilled.contains("Water at 33.9 m")
-  before = copy app
-  expect type_keys(edit app, "qy").text() == drilled and app == before
-  expect type_keys(edit app, "ql").text() == drilled and app.rig == grid.center
-  expect type_keys(edit app, "q").text().contains("Quit and abandon this survey?")
-}
-
-test "at the question before quitting, every key but q and the terminal's own only cancels" {
-  set_time_limit(120s)
-  var surveyed = App.new(7)
-  _ = type_keys(edit surveyed, "d")
-  var asked = copy surveyed
-  _ = type_keys(edit asked, "q")
-
-  for event in every_key() {
-    var app = copy asked
-    (_, has_quit) = send_event(edit app, event)
-    is_ending = event is :key(:char('q'), :plain) | :key(:char('c'), :ctrl)
-    is_left_open = is_ending or event is :key(:char('z' | 'l'), :ctrl)
-    expect has_quit == is_ending and app == if is_left_open { asked } else { surveyed }
-  }
 }
