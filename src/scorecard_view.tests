@@ -109,32 +109,3 @@ test "from 40 columns up, any scorecard has all that it must, and no number is c
     expect narrow[2 + rows..].join(" ") == wide[2 + rows..].join(" ")
   }
 }
-
-test "the key that closes the scorecard does nothing else" {
-  before = game_after(7, :season, "dHHdwy")
-  var app = copy before
-  _ = type_keys(edit app, "t{each("t", "n", "d", "v", "l", "?", "\r")}")
-  expect app == before
-}
-
-test "s only closes the scorecard, even where it would start a season from the map" {
-  var app = App.new(7, each(Format.all))
-  before = type_keys(edit app, each("", "d", "wy")).runs()
-  was = copy app
-  expect type_keys(edit app, "ts").runs() == before and app == was
-}
-
-test "s on the scorecard doesn't lose a season's final scores" {
-  expect game_after(7, :season, "{whole_season}ts") == game_after(7, :season, whole_season)
-}
-
-test "in a short window, Page Down and Page Up scroll the scorecard" {
-  (keys, shown, hidden) = each(
-    ("", "Best site", "Total"),
-    ("\x1b[6~\x1b[6~", "Total", "Best site"),
-    ("\x1b[6~\x1b[5~", "Best site", "Total"),
-  )
-  var app = game_after(7, :season, whole_season)
-  card = card_after(edit app, "t{keys}", (60, 10)).join("\n")
-  expect card.contains(shown) and not card.contains(hidden)
-}

@@ -5,8 +5,8 @@ import ./depth
 import ./game
 import ./grid
 import ./referee
-import ./scorecard { Entry, Format }
-import ./player { Press, five_wells, game_after, keys_to, screen_after, type_keys, whole_season }
+import ./scorecard { Entry }
+import ./player { Press, game_after, keys_to, screen_after, type_keys, whole_season }
 import ./valley
 
 // The rival scores 1530 in valley 7, with two boreholes and a well of 9.5 m.
@@ -94,22 +94,6 @@ test "a season scores each well for its depth, and the money once" {
   expect screen.contains("Village 5 of 5  $2650  Score 5250") and screen.contains("Rival won")
 }
 
-test "n does nothing before a village's well, and gives a single valley after the fifth" {
-  expect game_after(7, :season, "dn") == game_after(7, :season, "d")
-  expect game_after(7, :season, "wynn") == game_after(7, :season, "wyn")
-
-  var app = game_after(7, :season, whole_season)
-  screen = screen_after(edit app, "nn")
-  expect app == App.new(12) and screen.contains("$800 left") and not screen.contains("Village")
-}
-
-test "a season's valleys go on from the last number to 0" {
-  var app = game_after(4_294_967_294, :season, "wynwyn")
-  screen = screen_after(edit app, "")
-  expect screen.contains("Village 3 of 5") and screen.ends_with("Valley 0")
-  expect app.game.ground() == valley.generate(0).ground
-}
-
 test "the whole purse can go on one village, and the rival plays just as it would have" {
   set_time_limit(120s)
   var app = game_after(7, :season, "HHHH{"dl".repeat(20)}")
@@ -130,67 +114,6 @@ test "the whole purse can go on one village, and the rival plays just as it woul
     == thrifty.card.villages.map(village => village.rival)
 }
 
-test "s starts a season in a single valley with no borehole or well, even from the instructions" {
-  var app = App.new(7), season = App.new(7, :season)
-  expect type_keys(edit app, each("s", "?s", "lvs")).runs() == type_keys(edit season, "").runs()
-  expect app == season
-}
-
-test "s starts a season at the next valley, after a single valley's well or a season's fifth" {
-  (format, keys, next) = each((Format.single, "dwy", 8), (Format.season, whole_season, 12))
-  var app = App.new(7, format)
-  again = if format is :season { "s" } else { "" }
-  _ = type_keys(edit app, "{keys}{each("s", "?s")}{again}", size: (1, 1))
-  expect app == App.new(u32(next), :season)
-}
-
-test "s is refused after a borehole, and the status line says why" {
-  var app = App.new(7)
-  screen = screen_after(edit app, each("ds", "d?s"))
-  expect screen.contains("You've drilled here, so dig the well before you start a season.")
-  expect screen.contains("$550 left") and app.game.boreholes.size == 1 and app.prompt is none
-}
-
-test "s is refused all through a season" {
-  before = game_after(7, :season, each("", "d", "wy", "wyv", "wyn"))
-  var app = copy before
-  expect screen_after(edit app, each("s", "?s")).contains("You're already in a season.")
-  expect (app.valley_number, app.game, app.card) == (before.valley_number, before.game, before.card)
-}
-
-test "no line is cut short at 80 by 24, even with the longest number and the widest lead" {
-  (format, keys) = each(
-    (Format.single, ""),
-    (Format.single, "d"),
-    (Format.single, "ds"),
-    (Format.single, "w"),
-    (Format.single, "wy"),
-    (Format.single, "wyv"),
-    (Format.season, ""),
-    (Format.season, "wynwynwynwy"),
-    (Format.season, "wynwynwynwyq"),
-    (Format.season, "wynwynwynwyr"),
-    (Format.season, five_wells),
-  )
-  var app = App.new(4_294_967_290, format)
-  screen = screen_after(edit app, keys)
-  expect not screen.contains("…") and screen.contains("Valley 42949672")
-  expect if keys == "wynwynwynwy" { app.card.lead() <= -1000 } else { true }
-}
-
-test "the key hints offer s in an untouched single valley, and r after a game's last well" {
-  (format, keys, hints) = each(
-    (Format.single, "", "arrows move  d drill  w dig well  s season  ? help  q quit"),
-    (Format.single, "d", "arrows move  d drill  v maps  w dig  t card  ? help  q quit"),
-    (Format.single, "wy", "v maps  t card  n next  r again  ? help  q quit"),
-    (Format.season, "", "arrows move  d drill  v maps  w dig  t card  ? help  q quit"),
-    (Format.season, "wy", "v maps  t card  n next  ? help  q quit"),
-    (Format.season, whole_season, "v maps  t card  n next  r again  ? help  q quit"),
-  )
-  var app = App.new(7, format)
-  expect screen_after(edit app, keys).lines()[23].contains(hints)
-}
-
 type Survey = List<Press> where it.size <= 12
 
 // The sums here are worked out from the rules in README.md, and not by the scorecard's code.
@@ -202,7 +125,7 @@ test "however a season is played, the money and the points add up, and the rival
   var app = App.new(first, :season)
   var my_money = 3000, my_points = 0, its_money = 3000, its_points = 0
   for at, presses in surveys {
-    // Seasons that are started over are in rematch.tests.
+    // Seasons that are started over are in starting.tests.
     surveying = presses.filter(press => press is not :dig_well | :ask_to_restart | :start_over)
     keys = surveying.map(press => "{press.keys}").join("")
 

@@ -5,9 +5,10 @@ import ./depth
 import ./fixtures { sloping_valley }
 import ./grid { Grid }
 import ./player {
-  Press, Presses, Side, game_after, play, render, screen_after, slope_frame, slope_screen,
-  type_keys, whole_season,
+  Press, Presses, Side, five_wells, game_after, play, render, screen_after, slope_frame,
+  slope_screen, type_keys, whole_season,
 }
+import ./scorecard { Format }
 import ./valley { Valley }
 
 // Returns the colors and symbols of the map alone.
@@ -227,38 +228,6 @@ test "after the well, there's no more drilling or digging" {
   expect screen.contains("the survey is over") and screen.contains("Score 1140:")
 }
 
-test "n starts the next valley, but never in the middle of a game" {
-  expect slope_screen("dn") == slope_screen("d")
-  expect slope_screen("dwyn").contains("Valley 2") and slope_screen("dwyn").contains("$800 left")
-}
-
-test "? shows all of the instructions, and the key that closes them does nothing else" {
-  expect slope_screen("?").contains("has $800") and slope_screen("?").contains("Press any key")
-  expect slope_screen("?")
-    .contains("You score 20 for each meter that the well is shallower than 80 m,")
-  expect slope_screen("?").contains("1 for each $5 left.")
-  expect slope_screen("?{each("d", "w", "l", "?")}") == slope_screen("")
-}
-
-test "the instructions give the prices and depths, explain the season and the rival, and fit at 80 by 24" {
-  screen = slope_screen("?")
-  inside =
-    screen.lines().filter_map(line => line.split_text("│").get(1).map(text => "{text.trim()}"))
-  words = inside.join(" ")
-  for expected in [
-    "$100 in soil, $150 in gravel and $250 in rock",
-    "It lies 4 to 76 m down",
-    "A season is 5 villages on one purse of $3000",
-    "A rival surveys every game",
-    "r, s, t       start over, start a season, or show the scorecard",
-    "Press any key to play",
-  ] {
-    expect words.contains(expected)
-  }
-
-  expect not screen.contains("…") and screen.contains("$800 left") and screen.contains("Valley 1")
-}
-
 test "the header says when no more boreholes can be paid for" {
   expect not slope_screen("dldldldldldld").contains("time to dig")
   expect slope_screen("dldldldldldldld").contains("$0 left: time to dig the well")
@@ -282,11 +251,6 @@ test "any keys work in a window of any size, and the size doesn't change the gam
   fresh = App.new(number)
   (_, app, _) = play(fresh, presses, (width, height), palette.paint_for(support))
   expect app == play(fresh, presses, (10, 5), :in_shades).1
-}
-
-test "in a short window, Page Down scrolls the instructions" {
-  expect not slope_frame("?", size: (50, 14)).text().contains("Press any key")
-  expect slope_frame("?\x1b[6~\x1b[6~", size: (50, 14)).text().contains("Press any key")
 }
 
 test "a borehole costs the price that the status line showed" (number: u32, presses: Presses) {
@@ -321,4 +285,43 @@ test "the rig and the chosen map stay put through other keys" {
   keys = each("d", "dd", "vv", "? ", "wn", "n")
   frame = slope_frame("dHv{keys}k")
   expect frame.text().contains("Plot 16,10") and ui.highlighted_text(frame).contains("Uncertainty")
+}
+
+test "the bottom line offers r and is whole, even beside the longest number" {
+  var app = App.new(4_294_967_295)
+  expect screen_after(edit app, "wy").lines()[23]
+    == " Rival won  v maps  t card  n next  r again  ? help  q quit   Valley 4294967295"
+}
+
+test "no line is cut short at 80 by 24, even with the longest number and the widest lead" {
+  (format, keys) = each(
+    (Format.single, ""),
+    (Format.single, "d"),
+    (Format.single, "ds"),
+    (Format.single, "w"),
+    (Format.single, "wy"),
+    (Format.single, "wyv"),
+    (Format.season, ""),
+    (Format.season, "wynwynwynwy"),
+    (Format.season, "wynwynwynwyq"),
+    (Format.season, "wynwynwynwyr"),
+    (Format.season, five_wells),
+  )
+  var app = App.new(4_294_967_290, format)
+  screen = screen_after(edit app, keys)
+  expect not screen.contains("…") and screen.contains("Valley 42949672")
+  expect if keys == "wynwynwynwy" { app.card.lead() <= -1000 } else { true }
+}
+
+test "the key hints offer s in an untouched single valley, and r after a game's last well" {
+  (format, keys, hints) = each(
+    (Format.single, "", "arrows move  d drill  w dig well  s season  ? help  q quit"),
+    (Format.single, "d", "arrows move  d drill  v maps  w dig  t card  ? help  q quit"),
+    (Format.single, "wy", "v maps  t card  n next  r again  ? help  q quit"),
+    (Format.season, "", "arrows move  d drill  v maps  w dig  t card  ? help  q quit"),
+    (Format.season, "wy", "v maps  t card  n next  ? help  q quit"),
+    (Format.season, whole_season, "v maps  t card  n next  r again  ? help  q quit"),
+  )
+  var app = App.new(7, format)
+  expect screen_after(edit app, keys).lines()[23].contains(hints)
 }

@@ -1,10 +1,68 @@
-// Games that are started over with r, played by their keys at 80 by 24.
+// The keys that begin another village or another game: n, s and r. What they ask first is in
+// questions.tests.
 import extra/term_ui as ui
 import ./app { App }
 import ./player {
-  Presses, card_after, expect_new_game, five_wells, game_after, screen_after, send_event, type_keys,
+  Presses, card_after, expect_new_game, five_wells, game_after, screen_after, send_event,
+  slope_screen, type_keys, whole_season,
 }
 import ./scorecard { Format }
+import ./valley
+
+// Going on to the next valley
+
+test "n starts the next valley, but never in the middle of a game" {
+  expect slope_screen("dn") == slope_screen("d")
+  expect slope_screen("dwyn").contains("Valley 2") and slope_screen("dwyn").contains("$800 left")
+}
+
+test "n does nothing before a village's well, and gives a single valley after the fifth" {
+  expect game_after(7, :season, "dn") == game_after(7, :season, "d")
+  expect game_after(7, :season, "wynn") == game_after(7, :season, "wyn")
+
+  var app = game_after(7, :season, whole_season)
+  screen = screen_after(edit app, "nn")
+  expect app == App.new(12) and screen.contains("$800 left") and not screen.contains("Village")
+}
+
+test "a season's valleys go on from the last number to 0" {
+  var app = game_after(4_294_967_294, :season, "wynwyn")
+  screen = screen_after(edit app, "")
+  expect screen.contains("Village 3 of 5") and screen.ends_with("Valley 0")
+  expect app.game.ground() == valley.generate(0).ground
+}
+
+// Starting a season
+
+test "s starts a season in a single valley with no borehole or well, even from the instructions" {
+  var app = App.new(7), season = App.new(7, :season)
+  expect type_keys(edit app, each("s", "?s", "lvs")).runs() == type_keys(edit season, "").runs()
+  expect app == season
+}
+
+test "s starts a season at the next valley, after a single valley's well or a season's fifth" {
+  (format, keys, next) = each((Format.single, "dwy", 8), (Format.season, whole_season, 12))
+  var app = App.new(7, format)
+  again = if format is :season { "s" } else { "" }
+  _ = type_keys(edit app, "{keys}{each("s", "?s")}{again}", size: (1, 1))
+  expect app == App.new(u32(next), :season)
+}
+
+test "s is refused after a borehole, and the status line says why" {
+  var app = App.new(7)
+  screen = screen_after(edit app, each("ds", "d?s"))
+  expect screen.contains("You've drilled here, so dig the well before you start a season.")
+  expect screen.contains("$550 left") and app.game.boreholes.size == 1 and app.prompt is none
+}
+
+test "s is refused all through a season" {
+  before = game_after(7, :season, each("", "d", "wy", "wyv", "wyn"))
+  var app = copy before
+  expect screen_after(edit app, each("s", "?s")).contains("You're already in a season.")
+  expect (app.valley_number, app.game, app.card) == (before.valley_number, before.game, before.card)
+}
+
+// Starting over
 
 test "after a single valley's well, r gives a rematch, which the rival plays the same way" {
   var app = App.new(7)
@@ -43,12 +101,6 @@ test "a season that went on from the last number to 0 starts over where it began
   var app = game_after(4_294_967_294, :season, five_wells)
   expect screen_after(edit app, "").ends_with("Valley 2")
   expect_new_game(edit app, "rr", 4_294_967_294, :season)
-}
-
-test "the bottom line offers r and is whole, even beside the longest number" {
-  var app = App.new(4_294_967_295)
-  expect screen_after(edit app, "wy").lines()[23]
-    == " Rival won  v maps  t card  n next  r again  ? help  q quit   Valley 4294967295"
 }
 
 test "r starts over the game that I'm in, and not the one that the program began with" {
