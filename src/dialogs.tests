@@ -1,6 +1,6 @@
 // The instructions, and the keys that close or scroll them and the scorecard.
 import ./app { App }
-import ./player { card_after, game_after, play, slope_frame, slope_screen, type_keys, whole_season }
+import ./player { card_after, game_after, slope_frame, slope_screen, type_keys, whole_season }
 import ./scorecard { Format }
 
 test "? shows all of the instructions, and the key that closes them does nothing else" {
