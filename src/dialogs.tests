@@ -1,6 +1,8 @@
 // The instructions, and the keys that close or scroll them and the scorecard.
 import ./app { App }
-import ./player { card_after, game_after, slope_frame, slope_screen, type_keys, whole_season }
+import ./player {
+  card_after, five_wells, game_after, slope_frame, slope_screen, type_keys, whole_season,
+}
 import ./scorecard { Format }
 
 test "? shows all of the instructions, and the key that closes them does nothing else" {
@@ -62,4 +64,10 @@ test "in a short window, Page Down and Page Up scroll the scorecard" {
   var app = game_after(7, :season, whole_season)
   card = card_after(edit app, "t{keys}", (60, 10)).join("\n")
   expect card.contains(shown) and not card.contains(hidden)
+}
+
+test "in a finished season, n and r only close a dialog, and ask nothing" {
+  var app = game_after(7, :season, five_wells)
+  before = type_keys(edit app, "").runs()
+  expect type_keys(edit app, each("?n", "?r", "tn", "tr")).runs() == before and app.prompt is none
 }

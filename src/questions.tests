@@ -1,5 +1,6 @@
 // The questions that are asked before something is lost: when each comes up, what it says, which
 // key agrees and which cancel.
+import extra/term_ui as ui
 import extra/tui
 import ./app { App }
 import ./grid
@@ -29,6 +30,15 @@ test "at the well's question, s is only a no" {
   var app = App.new(7)
   _ = type_keys(edit app, "ws")
   expect app == App.new(7)
+}
+
+test "after a village's well, w asks nothing, and a y changes nothing" {
+  var app = App.new(7, :season)
+  screen = screen_after(edit app, "wyw")
+  expect screen.lines()[22] == " The well is dug, so the survey is over." and app.prompt is none
+  expect screen_after(edit app, "y") == screen
+  expect screen.contains("Village 1 of 5  $3000  Score 922")
+    and screen.contains("Rival leads by 488 ")
 }
 
 // Quitting
@@ -133,6 +143,16 @@ test "another key leaves the screen and the scorecard as they were, and the next
   expect card[9] == "Total 4824 7006" and screen_after(edit app, " n").contains(leave_question)
 }
 
+test "the question leaves the chosen map up, and canceling it brings back the plot's line" {
+  var app = game_after(7, :season, five_wells)
+  asked = type_keys(edit app, "vLn")
+  expect asked.text().lines()[22] == " {leave_question}"
+
+  canceled = type_keys(edit app, "x")
+  expect canceled.text().lines()[22] == " Plot 26,11: soil. The rival estimated 45.3 m ± 11.3 m."
+  for frame in [asked, canceled] { expect ui.highlighted_text(frame).contains("Rival") }
+}
+
 test "after a single valley's well, n, r and s act at once" {
   (key, number, format) =
     each(("n", 8, Format.single), ("r", 7, Format.single), ("s", 8, Format.season))
@@ -166,6 +186,13 @@ test "at a question, every key but the same one and the terminal's own only canc
       else => before
     }
   }
+}
+
+test "canceling a question brings back the news that was on the status line" {
+  var app = App.new(7)
+  screen = screen_after(edit app, "ds{each("q", "r", "w")}x")
+  expect screen.lines()[22] == " You've drilled here, so dig the well before you start a season."
+  expect screen.contains("$550 left")
 }
 
 test "Ctrl-C, Ctrl-Z and Ctrl-L are left to the terminal, and don't answer a prompt" {

@@ -70,6 +70,13 @@ test "a narrow scorecard has both names, and both surveyors' points, purses and 
   expect card[3..6] == ["Purse $800 $600", "Points for money 160 120", "Total 1082 1530"]
 }
 
+test "the scorecard leaves out what was spent under 59 columns, and the wells under 47" {
+  (width, titles) = each((59, "Well Spent Pts"), (58, "Well Pts"), (47, "Well Pts"), (46, "Pts"))
+  var app = App.new(7)
+  card = card_after(edit app, "wyt", (width, 24))
+  expect card[1] == "Valley Best site {titles} {titles}" and card[2].starts_with("7 8.8 m ")
+}
+
 test "at 40 columns, a row has all ten digits of its valley's number, and both surveyors' points" {
   var app = App.new(4_294_967_295)
   row = card_after(edit app, "wyt", (40, 24))[2]

@@ -48,6 +48,23 @@ test "s starts a season at the next valley, after a single valley's well or a se
   expect app == App.new(u32(next), :season)
 }
 
+test "after the well in the last valley, n and s go on to valley 0, and r comes back there" {
+  (keys, format, header) = each(
+    ("wyn", Format.single, "  $800 left"),
+    ("wys", Format.season, "Village 1 of 5  $3000 left"),
+    ("wyswynrr", Format.season, "Village 1 of 5  $3000 left"),
+  )
+  var app = App.new(4_294_967_295)
+  expect_new_game(edit app, keys, 0, format)
+  expect screen_after(edit app, "").lines()[0].ends_with(header)
+}
+
+test "a season that's started after a well counts nothing of that well" {
+  var app = App.new(4_294_967_295)
+  screen = screen_after(edit app, "wyswy")
+  expect screen.lines()[0].ends_with("Score 1030") and screen.contains("Rival leads by 404 ")
+}
+
 test "s is refused after a borehole, and the status line says why" {
   var app = App.new(7)
   screen = screen_after(edit app, each("ds", "d?s"))

@@ -3,7 +3,8 @@ import extra/term_ui as ui
 import ./app { App }
 import ./depth
 import ./game
-import ./player { keys_to, screen_after, slope_frame, slope_screen, type_keys }
+import ./grid { Plot }
+import ./player { card_after, keys_to, screen_after, slope_frame, slope_screen, type_keys }
 import ./valley
 
 test "the well reveals the water, the best site and the score" {
@@ -44,6 +45,26 @@ test "the well of a single valley says who won, beside the usual score" {
   expect screen.contains("Score {score}:") and app.card.score(:player).total() == score
   expect screen.lines()[23].starts_with(" {verdict}  ")
   expect screen_after(edit app, "lv").contains(verdict)
+}
+
+test "a total that equals the rival's is a tie" {
+  var app = App.new(7)
+  screen = screen_after(edit app, "HHkkkwy")
+  expect screen.contains("Your well is 11.5 m deep")
+    and app.game.well == Plot { column: 10, row: 7 }
+  expect screen.lines()[0].ends_with("Score 1530: 1370 depth + 160 money")
+  expect screen.lines()[23].starts_with(" A tie  ")
+  expect card_after(edit app, "t")[5] == "Total 1530 1530"
+}
+
+test "a capital Y digs too, and a well on a borehole at the best site has the only mark there" {
+  var app = App.new(7)
+  screen = screen_after(edit app, "HHhdwY")
+  expect screen.lines()[22] == " Perfect! Your well is 8.8 m deep, and the best site is 8.8 m."
+  expect screen.contains("Score 1564:")
+
+  map_rows = screen_after(edit app, "K").lines()[1..21].join("\n")
+  expect map_rows.contains("W8.8") and not map_rows.contains("★") and not map_rows.contains("●")
 }
 
 test "the Rival map gives the rival's estimate at once, in place of the news of the well" {
