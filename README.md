@@ -35,7 +35,7 @@ It has a purse as large as yours, and the same prices, rules, scoring and krigin
 
 1. It sets aside $500 for each village that's still to come.
 2. It drills twice, on the cheapest ground nearest to plots 8,10 and 33,11.
-3. It then drills where it can hope for the shallowest water, which is the estimate less one and a half times the ±. It adds 5 m to that for gravel and 15 m for rock, and 4 m for each step into the five plots along the valley's edge, where the best site seldom is.
+3. It then drills where it can hope for the shallowest water, which is the estimate less one and a half times the ±. It adds 5 m to that for gravel and 15 m for rock, and 4 m for each step into the five plots along the valley's edge. That strip is over three fifths of the land, but has the best site in only about a third of valleys.
 4. It stops once it has a reading of 12 m or less, has no hope of beating its best reading by a meter, or can't pay.
 5. It digs where the estimate plus half the ± is least.
 

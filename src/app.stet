@@ -47,13 +47,13 @@ pub type App {
 }
   // The truth and the rival's map are shown only once the well is dug, and the questions are asked
   // only while they matter.
-  claim if @layer is :truth | :rival or @notice is some(:well_dug) { @is_over() }
-  claim if @prompt is some(:confirm_well) { not @is_over() }
+  claim if @layer is :truth | :rival or @notice is some(:well_dug) { @is_well_dug() }
+  claim if @prompt is some(:confirm_well) { not @is_well_dug() }
   claim if @prompt is some(:confirm_quit | :confirm_start_over) { @has_progress_to_lose() }
   claim if @prompt is some(:confirm_leave(_)) { @is_finished_season() }
   // The rival doesn't set foot in a valley until the player's well is dug, so it has nothing to
   // leak.
-  claim (@rival is not none) == @is_over()
+  claim (@rival is not none) == @is_well_dug()
   claim if @rival is some(theirs) {
     theirs.land() == @game.land()
       and theirs.well is not none
@@ -64,8 +64,8 @@ pub type App {
     @card.villages.last() is some(village) and village.is_record_of(@valley_number, @game, theirs)
   }
   // The player spends from the purse on the scorecard, which catches up at each well.
-  claim @card.purse(:player) == if @is_over() { @game.money } else { @game.starting_money }
-  claim if @card.is_finished() { @is_over() }
+  claim @card.purse(:player) == if @is_well_dug() { @game.money } else { @game.starting_money }
+  claim if @card.is_finished() { @is_well_dug() }
   // A reading that's reported is from the borehole under the rig.
   claim if @notice is some(:struck(reading, _)) {
     @game.boreholes.last() == Sample { plot: @rig, depth: reading }
@@ -142,7 +142,7 @@ pub spec fn App.has_arrived_from(self, before: App, exit: Exit) -> Bool {
 pub proof fn money_adds_up(app: App) {
   spec purse = if app.card.format is :season { 3000 } else { 800 }
   spec spent_here = app.game.boreholes.sum(borehole => app.game.price_at(borehole.plot))
-  spec unrecorded = if app.is_over() { 0 } else { spent_here }
+  spec unrecorded = if app.is_well_dug() { 0 } else { spent_here }
   claim app.card.villages.sum(village => village.player.spent) + unrecorded + app.game.money
     == purse
   claim app.card.villages.sum(village => village.rival.spent) + app.card.purse(:rival) == purse
@@ -162,8 +162,8 @@ pub spec fn App.looks_like(self, other: App) -> Bool {
     and (@rig, @layer, @notice, @prompt) == (other.rig, other.layer, other.notice, other.prompt)
 }
 
-// Says that this valley's well is dug. A season may still have villages to come.
-pub fn App.is_over(self) -> Bool { @game.well is not none }
+// This is about one valley. `Scorecard.is_finished` says whether the whole game is over.
+pub fn App.is_well_dug(self) -> Bool { @game.well is not none }
 
 // Holds from a game's first borehole or well until its last well.
 pub fn App.has_progress_to_lose(self) -> Bool {
@@ -186,16 +186,16 @@ pub fn App.move_rig(edit self, direction: Direction, steps: u8) {
 // The maps that can be shown now.
 pub fn App.layers(self) -> List<Layer> {
   claim every layer: Layer {
-    result.has(layer) == (layer is :estimate | :uncertainty or @is_over())
+    result.has(layer) == (layer is :estimate | :uncertainty or @is_well_dug())
   }
 
-  Layer.all.filter(layer => layer is :estimate | :uncertainty or @is_over())
+  Layer.all.filter(layer => layer is :estimate | :uncertainty or @is_well_dug())
 }
 
 pub fn App.switch_layer(edit self) {
   @layer = match @layer {
     :estimate => :uncertainty
-    :uncertainty if @is_over() => :truth
+    :uncertainty if @is_well_dug() => :truth
     :truth => :rival
     :uncertainty | :rival => :estimate
   }
@@ -229,9 +229,9 @@ pub fn App.drill(edit self) {
 
 // There's only one well, so it takes a second key to dig it.
 pub fn App.propose_well(edit self) {
-  claim (@prompt is some(:confirm_well)) == not @is_over()
+  claim (@prompt is some(:confirm_well)) == not @is_well_dug()
 
-  if @is_over() { @notice = :refused(:well_is_dug) } else { @prompt = :confirm_well }
+  if @is_well_dug() { @notice = :refused(:well_is_dug) } else { @prompt = :confirm_well }
 }
 
 pub fn App.propose_quit(edit self) {
@@ -304,7 +304,7 @@ pub fn App.start_next_valley(edit self) {
   spec next = old @valley_number +% 1
   claim if (old @card).is_finished() {
     self == App.new(next)
-  } else if (old self).is_over() {
+  } else if (old self).is_well_dug() {
     @is_at_start_of(next, old @card) and @game.land() == valley.generate(next)
   } else {
     self == old self
@@ -312,7 +312,7 @@ pub fn App.start_next_valley(edit self) {
 
   claim if not (old @card).is_finished() { @first_valley() == (old self).first_valley() }
 
-  if not @is_over() { return }
+  if not @is_well_dug() { return }
   number = @valley_number +% 1
   card = if @card.is_finished() { Scorecard.new(:single) } else { @card }
   self = App.in_valley(number, valley.generate(number), card)
@@ -371,5 +371,5 @@ fn App.new_game_here(take self, format: Format) -> App {
 
 // Counts from 1.
 pub fn App.village_number(self) -> Int {
-  @card.villages.size + if @is_over() { 0 } else { 1 }
+  @card.villages.size + if @is_well_dug() { 0 } else { 1 }
 }

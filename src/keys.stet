@@ -31,7 +31,7 @@ pub fn press(edit app: App, key: Key, mods: Mods) -> Response uses nothing {
   // No key loses a survey that has cost money, unless it answers a question that says so.
   spec is_season = (old app).card.format is :season
   spec is_paid_for =
-    (old app).game.money < (old app).game.starting_money and not (old app).is_over()
+    (old app).game.money < (old app).game.starting_money and not (old app).is_well_dug()
   claim if is_paid_for and not is_season and result is :quit {
     status.line(old app) == "Quit and abandon this survey?"
   }
@@ -123,7 +123,7 @@ pub fn no_key_peeks(edit app: App, edit other: App, key: Key, mods: Mods) -> (Re
   proved require app.looks_like(other)
 
   claim app.looks_like(other)
-    or (app.is_over() and other.is_over())
+    or (app.is_well_dug() and other.is_well_dug())
     or (has_drilled(old app, app)
       and has_drilled(old other, other)
       and app.game.boreholes.last() != other.game.boreholes.last())

@@ -58,7 +58,7 @@ test "whatever is typed, only y at the question digs, and only n, s or r starts 
       (was.prompt, event) is (some(:confirm_leave(:next_valley)), :key(:char('n'), :plain))
         | (some(:confirm_leave(:new_season)), :key(:char('s'), :plain))
     } else {
-      (is_n and was.is_over()) or (is_s and was.card.is_finished())
+      (is_n and was.is_well_dug()) or (is_s and was.card.is_finished())
     }
 
     is_r = event is :key(:char('r'), :plain)

@@ -11,7 +11,7 @@ import ./valley { Ground }
 const bands_per_tick = 8
 
 // A number that's cut short reads as another, so a label that doesn't fit is left out.
-pub fn draw(edit frame: Frame, layer: Layer, is_over: Bool, paint: Paint) {
+pub fn draw(edit frame: Frame, layer: Layer, is_well_dug: Bool, paint: Paint) {
   scale = layer.scale
   for band in 0..palette.band_count {
     tick = band / bands_per_tick * bands_per_tick
@@ -23,15 +23,15 @@ pub fn draw(edit frame: Frame, layer: Layer, is_over: Bool, paint: Paint) {
   }
 
   var column = palette.band_count + 3
-  for label in symbol_labels(layer, is_over) {
+  for label in symbol_labels(layer, is_well_dug) {
     width = label.char_count()
     if column + width <= frame.columns { frame.put(column, 0, label, Style {}) }
     column += width + 2
   }
 }
 
-fn symbol_labels(layer: Layer, is_over: Bool) -> List<Text> {
-  if not is_over { return Ground.all.map(price_label) }
+fn symbol_labels(layer: Layer, is_well_dug: Bool) -> List<Text> {
+  if not is_well_dug { return Ground.all.map(price_label) }
   if layer is :rival {
     return ["{marks.well} rival's well", "{marks.borehole} its borehole"]
   }

@@ -50,6 +50,8 @@ pub const band_count = 32
 pub type Band = Int where 0 <= it < band_count
 
 // A scale runs from 0 to `top` decimeters. It's the same all game, so a color keeps its meaning.
+// Depth runs past `depth.deepest` to 80 m, so that each band is 2.5 m and the legend's labels fall
+// on 20, 40 and 60 m.
 pub table Scale | top: Int {
   depth         | 800
   uncertainty   | 320

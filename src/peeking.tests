@@ -141,8 +141,8 @@ test "no key on the keyboard says anything about water that wasn't drilled" {
     (frame, has_quit) = send_event(edit app, event)
     (other_frame, other_has_quit) = send_event(edit other, event)
     expect has_quit == other_has_quit
-    expect (app.game.money, app.is_over()) == (other.game.money, other.is_over())
-    if app.game.money < surveyed.game.money or app.is_over() { continue }
+    expect (app.game.money, app.is_well_dug()) == (other.game.money, other.is_well_dug())
+    if app.game.money < surveyed.game.money or app.is_well_dug() { continue }
 
     // The last line has the valley's number.
     expect frame.runs()[..frame.rows - 1] == other_frame.runs()[..frame.rows - 1]

@@ -24,8 +24,8 @@ const good_enough = 120
 // A borehole in soil costs as many points as a meter of depth does.
 const least_gain = 10
 
-// The shallowest water is seldom within this many plots of an edge, though the uncertainty is
-// greatest there.
+// The strip within this many plots of an edge is the most uncertain, so it would draw too many
+// boreholes. It's 62.5% of the land, but has the best site in only 321 of valleys 0 to 999.
 const margin = 5
 const handicap_per_plot = 40
 

@@ -113,7 +113,7 @@ pub fn Scorecard.score(self, who: Surveyor) -> Score {
 pub fn Scorecard.lead(self) -> Int { @score(:player).total() - @score(:rival).total() }
 
 // Says who's ahead, or who won. It's brief, because it shares a line with the key hints.
-pub fn Scorecard.standing(self) -> Text {
+pub fn Scorecard.who_leads(self) -> Text {
   spec mine = @score(:player).total()
   spec theirs = @score(:rival).total()
   claim if @is_finished() {

@@ -34,16 +34,16 @@ test "in a season, money scores only after the fifth well, and can turn the resu
   var card = Scorecard.new(:season)
   for _ in 0..4 { card.play((2, 0), (0, 1)) }
   expect card.score(:player) == Score { for_depth: 5600, for_money: 0 }
-  expect card.standing() == "You lead by 80"
+  expect card.who_leads() == "You lead by 80"
 
   card.play((2, 0), (0, 1))
   expect card.score(:player) == Score { for_depth: 7000, for_money: 400 }
   expect card.score(:rival) == Score { for_depth: 6900, for_money: 600 }
-  expect card.standing() == "Rival won"
+  expect card.who_leads() == "Rival won"
 }
 
-test "the standing goes by the totals, and equal totals are a tie" {
-  (format, mine, standing) = each(
+test "who leads goes by the totals, and equal totals are a tie" {
+  (format, mine, verdict) = each(
     (Format.season, (0, 4), "Rival leads by 20"),
     (:season, (8, 3), "A tie so far"),
     (:single, (1, 2), "You won!"),
@@ -52,5 +52,5 @@ test "the standing goes by the totals, and equal totals are a tie" {
   )
   var card = Scorecard.new(format)
   card.play((mine.0, Column(mine.1)), (1, 3))
-  expect card.standing() == standing
+  expect card.who_leads() == verdict
 }

@@ -47,7 +47,7 @@ fn show_in(layout: Layout, card: Scorecard) {
       ui.label(layout.line("Total", who => "{card.score(who).total()}"), style: bold)
     })
 
-    summary = if card.villages.is_empty() { "No well has been dug yet." } else { card.standing() }
+    summary = if card.villages.is_empty() { "No well has been dug yet." } else { card.who_leads() }
     ui.label(summary, style: bold, align: :center)
     ui.text("Press any key to go back, or q to quit.", align: :center)
   })

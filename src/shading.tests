@@ -197,16 +197,16 @@ test "the rig stands on its plot, and the status line gives the numbers that the
   number: u32,
   sites: Sites,
   plot: Plot,
-  is_over: Bool,
+  is_well_dug: Bool,
 ) {
   set_time_limit(120s)
   land = valley.generate(number)
-  var app = surveyed(land, sites, if is_over { :truth } else { :estimate })
+  var app = surveyed(land, sites, if is_well_dug { :truth } else { :estimate })
   [guess, doubt, truth] = [Layer.estimate, :uncertainty, :truth].map(
     layer => depth.text(numbers_for(land, app, layer).at(plot))
   ) else panic("there are three maps")
   frame = type_keys(edit app, keys_to(plot))
-  lead = if is_over { "True depth {truth}, estimated" } else { "Estimated depth" }
+  lead = if is_well_dug { "True depth {truth}, estimated" } else { "Estimated depth" }
   expect frame.text().lines()[22].contains("{lead} {guess} ± {doubt}.")
   expect cells_of(frame)[1 + plot.row][1 + 2 * plot.column].style.reverse
 }

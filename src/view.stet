@@ -64,7 +64,7 @@ fn draw(app: App, paint: Paint) {
 
   ui.canvas(
     height: :fixed(1),
-    (edit frame) => legend.draw(edit frame, app.layer, app.is_over(), paint),
+    (edit frame) => legend.draw(edit frame, app.layer, app.is_well_dug(), paint),
   )
   is_news = app.notice is not none or app.prompt is not none
   ui.label(" {status.line(app)}", style: Style { bold: is_news })
@@ -82,7 +82,7 @@ pub proof fn nothing_shown_peeks(app: App, other: App) {
   claim marks_for(app) == marks_for(other)
   claim app.game.ground() == other.game.ground()
   claim app.layers() == other.layers()
-  claim standing(app) == standing(other)
+  claim money_and_score(app) == money_and_score(other)
   claim status.line(app) == status.line(other)
   claim app.card == other.card
   claim who_leads(app) == who_leads(other)
@@ -132,7 +132,7 @@ fn shading_for(app: App) -> Shading? {
 
 fn marks_for(app: App) -> List<Mark> {
   claim every mark in result { mark.site.depth == app.game.land().water.at(mark.site.plot) }
-  claim if not app.is_over() {
+  claim if not app.is_well_dug() {
     result == app.game.boreholes.map(site => Mark { symbol: marks.borehole, site })
   }
 
@@ -154,14 +154,14 @@ fn header(app: App) {
       ui.label(" {layer.title} ", style: if layer == app.layer { selected } else { muted })
     }
 
-    ui.label(standing(app), style: Style { bold: true }, align: :right, width: :fill)
+    ui.label(money_and_score(app), style: Style { bold: true }, align: :right, width: :fill)
   })
 }
 
-fn standing(app: App) -> Text {
+fn money_and_score(app: App) -> Text {
   if app.card.format is :season {
     village = "Village {app.village_number()} of {app.card.format.villages}"
-    if not app.is_over() { return "{village}  {money_left(app)}" }
+    if not app.is_well_dug() { return "{village}  {money_left(app)}" }
     return "{village}  ${app.game.money}  Score {app.card.score(:player).total()}"
   }
 
@@ -186,7 +186,7 @@ fn footer(app: App) {
 }
 
 fn who_leads(app: App) -> Text? {
-  if app.is_over() { app.card.standing() } else { none }
+  if app.is_well_dug() { app.card.who_leads() } else { none }
 }
 
 pub fn key_hints(app: App) -> Str {
@@ -205,7 +205,7 @@ pub fn key_hints(app: App) -> Str {
   }
 
   if app.card.is_finished() { return "v maps  t card  n next  r again  ? help  q quit" }
-  if app.is_over() { return "v maps  t card  n next  ? help  q quit" }
+  if app.is_well_dug() { return "v maps  t card  n next  ? help  q quit" }
   if app.can_start_season() {
     return "arrows move  d drill  w dig well  s season  ? help  q quit"
   }

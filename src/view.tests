@@ -24,7 +24,7 @@ test "v goes between two maps before the well, and reaches the rival's after the
   ] {
     frame = type_keys(edit app, keys)
     expect ui.highlighted_text(frame).contains(title)
-    expect frame.text().contains("Rival") == app.is_over()
+    expect frame.text().contains("Rival") == app.is_well_dug()
   }
 }
 
