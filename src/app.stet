@@ -148,13 +148,6 @@ pub proof fn money_adds_up(app: App) {
   claim app.card.villages.sum(village => village.rival.spent) + app.card.purse(:rival) == purse
 }
 
-// The header takes a single valley's score from its outcome, and the scorecard has to agree.
-pub proof fn a_single_valley_keeps_its_score(app: App) {
-  claim if app.card.format is :single and app.game.outcome() is some(outcome) {
-    app.card.score(:player) == outcome.score
-  }
-}
-
 // The valleys' numbers may differ too, since a number is enough to make the water again.
 pub spec fn App.looks_like(self, other: App) -> Bool {
   @game.looks_like(other.game)

@@ -2,6 +2,7 @@
 import random { Rng }
 import ./game { Game }
 import ./grid { Plot }
+import ./scorecard { Scorecard }
 import ./survey
 import ./valley
 
@@ -9,9 +10,12 @@ const valley_count = 100
 
 fn new_game(number: Int) -> Game { Game.new(valley.generate(u32(number))) }
 
+// There's no rival here, so the same survey goes on both sides of the scorecard.
 fn final_score(take played: Game, site: Plot) -> Int {
   played.dig_well(site)
-  (played.outcome() else panic("the well is dug")).score.total()
+  var card = Scorecard.new(:single)
+  card.record(0, played, played)
+  card.score(:player).total()
 }
 
 fn drillable_plots(played: Game) -> List<Plot> {

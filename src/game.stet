@@ -1,4 +1,4 @@
-// The rules: what drilling costs, what the player may know, and how the well is scored.
+// The rules of one survey: what drilling costs, and what the player may know.
 import ./depth { Depth }
 import ./grid { Grid, Plot }
 import ./survey { Sample }
@@ -6,9 +6,6 @@ import ./valley { Ground, Valley }
 
 pub const budget = 800
 pub const season_budget = 3000
-pub const zero_points_depth = 80 * depth.per_meter
-pub const points_per_meter = 20
-pub const dollars_per_point = 5
 
 pub type Dollars = Int where 0 <= it <= season_budget
 
@@ -19,6 +16,7 @@ pub table price(ground: Ground) -> Dollars {
 }
 
 claim 0 < price(:soil) < price(:gravel) < price(:rock)
+claim every ground: Ground { price(ground) % 50 == 0 }
 
 // One surveyor's work in one valley. The valley is private, so the water can be seen only by
 // drilling, or from the outcome.
@@ -38,7 +36,7 @@ pub type Game {
   claim survey.has_distinct_plots(@boreholes)
   claim @money
     == @starting_money - @boreholes.sum(borehole => price(@valley.ground.at(borehole.plot)))
-  // So two purses that differ do so by at least $50, which `better_play_scores_more` needs.
+  // So two purses that differ do so by at least $50, which is enough to change a score.
   claim @money % 50 == 0
 
 pub type Refusal = well_is_dug | already_drilled | too_expensive
@@ -128,32 +126,7 @@ pub fn Game.dig_well(edit self, plot: Plot) {
   @well = plot
 }
 
-pub data Score { for_depth: Size, for_money: Size }
-
-pub fn Score.total(self) -> Int { @for_depth + @for_money }
-
-pub fn score(well_depth: Depth, money: Dollars) -> Score {
-  // This is the rule as README.md gives it: 20 for each meter above 80 m, and 1 for each $5.
-  claim result.total() == 2 * (800 - well_depth) + money / 5
-
-  Score { for_depth: points_for_depth(well_depth), for_money: points_for_money(money) }
-}
-
-pub fn points_for_depth(well_depth: Depth) -> Size {
-  (zero_points_depth - well_depth) * points_per_meter / depth.per_meter
-}
-
-pub fn points_for_money(money: Dollars) -> Size { money / dollars_per_point }
-
-// Every price is a multiple of $50, so that's the least by which two purses can differ.
-pub proof fn better_play_scores_more(shallow: Depth, deep: Depth, less: Dollars, more: Dollars) {
-  claim if shallow < deep { score(shallow, less).total() > score(deep, less).total() }
-  claim if less + 50 <= more { score(deep, more).total() > score(deep, less).total() }
-}
-
-claim every ground: Ground { price(ground) % 50 == 0 }
-
-pub data Outcome { water: Grid<Depth>, well: Sample, best: Sample, score: Score }
+pub data Outcome { water: Grid<Depth>, well: Sample, best: Sample }
 
 // Reveals the water, but only once the well is dug.
 pub fn Game.outcome(self) -> Outcome? {
@@ -162,7 +135,6 @@ pub fn Game.outcome(self) -> Outcome? {
     outcome.water == @valley.water
       and outcome.well.plot == @well
       and outcome.well.depth == outcome.water.at(outcome.well.plot)
-      and outcome.score == score(outcome.well.depth, @money)
   }
 
   claim if result is some(outcome) {
@@ -171,12 +143,7 @@ pub fn Game.outcome(self) -> Outcome? {
   }
 
   well = @sample_at(try @well)
-  Outcome {
-    water: @valley.water,
-    well,
-    best: @sample_at(@valley.best_site()),
-    score: score(well.depth, @money),
-  }
+  Outcome { water: @valley.water, well, best: @sample_at(@valley.best_site()) }
 }
 
 fn Game.sample_at(self, plot: Plot) -> Sample { Sample { plot, depth: @valley.water.at(plot) } }

@@ -33,7 +33,7 @@ test "a season's purse buys thirty boreholes in soil, and no more" {
   expect game.drill(at(30, 5)) fails :too_expensive
 }
 
-test "the well reveals the water, sets the score and ends the game" {
+test "the well reveals the water, and ends the game" {
   var game = Game.new(sloping_valley())
   _ = game.drill(at(3, 2))
   expect game.outcome() is none
@@ -45,6 +45,5 @@ test "the well reveals the water, sets the score and ends the game" {
     water: sloping_valley().water,
     well: Sample { plot: at(5, 4), depth: 154 },
     best: Sample { plot: at(0, 0), depth: 100 },
-    score: Score { for_depth: 1292, for_money: 140 },
   }
 }

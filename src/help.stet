@@ -26,8 +26,8 @@ pub fn show() {
         + "about two times in three."
     )
     ui.text(
-      "You score {game.points_per_meter} for each meter that the well is shallower than "
-        + "{game.zero_points_depth / depth.per_meter} m, and 1 for each ${game.dollars_per_point} left. "
+      "You score {scorecard.points_per_meter} for each meter that the well is shallower than "
+        + "{scorecard.zero_points_depth / depth.per_meter} m, and 1 for each ${scorecard.dollars_per_point} left. "
         + "A season is {Format.season.villages} villages on one purse of ${Format.season.purse}, "
         + "and its money scores only after the last well."
     )

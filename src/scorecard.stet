@@ -1,6 +1,10 @@
 // The record of a whole game, single or season: each finished village, both purses and both scores.
 import ./depth { Depth }
-import ./game { Dollars, Game, Score }
+import ./game { Dollars, Game }
+
+pub const zero_points_depth = 80 * depth.per_meter
+pub const points_per_meter = 20
+pub const dollars_per_point = 5
 
 pub table Format | villages: Size | purse: Dollars {
   single         | 1              | game.budget
@@ -98,15 +102,35 @@ spec fn is_entry_for(entry: Entry, played: Game) -> Bool {
     and entry.spent == played.boreholes.sum(borehole => played.price_at(borehole.plot))
 }
 
+pub data Score { for_depth: Size, for_money: Size }
+
+pub fn Score.total(self) -> Int { @for_depth + @for_money }
+
+pub fn points_for_depth(well_depth: Depth) -> Size {
+  (zero_points_depth - well_depth) * points_per_meter / depth.per_meter
+}
+
 pub fn Scorecard.score(self, who: Surveyor) -> Score {
   // Each well scores 20 for each meter above 80 m. Money scores once, after the last well.
   claim result.for_depth == @villages.sum(village => 2 * (800 - village.entry(who).well))
   claim result.for_money == if @is_finished() { @purse(who) / 5 } else { 0 }
 
   Score {
-    for_depth: @villages.sum(village => game.points_for_depth(village.entry(who).well)),
-    for_money: if @is_finished() { game.points_for_money(@purse(who)) } else { 0 },
+    for_depth: @villages.sum(village => points_for_depth(village.entry(who).well)),
+    for_money: if @is_finished() { @purse(who) / dollars_per_point } else { 0 },
   }
+}
+
+// Of two finished games of one kind, the one with shallower wells or more money scores more.
+pub proof fn better_play_scores_more(card: Scorecard, other: Scorecard, who: Surveyor) {
+  require card.format == other.format and card.is_finished() and other.is_finished()
+
+  spec depth_saved = other.villages.sum(village => village.entry(who).well)
+    - card.villages.sum(village => village.entry(who).well)
+  spec money_saved = card.purse(who) - other.purse(who)
+  spec scores_more = card.score(who).total() > other.score(who).total()
+  claim if depth_saved > 0 and money_saved == 0 { scores_more }
+  claim if money_saved > 0 and depth_saved == 0 { scores_more }
 }
 
 // The points by which the player is ahead. It's negative if the rival is.

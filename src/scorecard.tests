@@ -30,6 +30,14 @@ test "a village's row has the best site, and each surveyor's well and spending" 
   expect (card.purse(:player), card.purse(:rival)) == (2700, 2900)
 }
 
+test "a single valley scores for its well's depth and for the money left" {
+  var played = Game.new(sloping_valley()), card = Scorecard.new(:single)
+  _ = played.drill(Plot { column: 3, row: 2 })
+  played.dig_well(Plot { column: 5, row: 4 })
+  card.record(7, played, surveyed(800, 0, 0))
+  expect card.score(:player) == Score { for_depth: 1292, for_money: 140 }
+}
+
 test "in a season, money scores only after the fifth well, and can turn the result" {
   var card = Scorecard.new(:season)
   for _ in 0..4 { card.play((2, 0), (0, 1)) }

@@ -2,7 +2,6 @@
 import extra/term_ui as ui
 import extra/tui { Style }
 import ./depth
-import ./game
 import ./scorecard { Entry, Scorecard, Surveyor, Village }
 
 // This has room for a valley's number of ten digits.
@@ -67,7 +66,7 @@ fn Layout.village_line(self, village: Village) -> Text {
 }
 
 fn Layout.entry_text(self, entry: Entry) -> Text {
-  @columns(depth.text(entry.well), "${entry.spent}", "{game.points_for_depth(entry.well)}")
+  @columns(depth.text(entry.well), "${entry.spent}", "{scorecard.points_for_depth(entry.well)}")
 }
 
 fn Layout.columns(self, well: Str, spent: Str, points: Str) -> Text {

@@ -165,11 +165,9 @@ fn money_and_score(app: App) -> Text {
     return "{village}  ${app.game.money}  Score {app.card.score(:player).total()}"
   }
 
-  if app.game.outcome()?.score is some(score) {
-    return "Score {score.total()}: {score.for_depth} depth + {score.for_money} money"
-  }
-
-  money_left(app)
+  if not app.is_well_dug() { return money_left(app) }
+  score = app.card.score(:player)
+  "Score {score.total()}: {score.for_depth} depth + {score.for_money} money"
 }
 
 fn money_left(app: App) -> Text {
