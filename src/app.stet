@@ -23,7 +23,7 @@ pub type Notice =
   | refused(Refusal)
   | season_refused
 
-// A way to leave a valley or a game, other than quitting.
+// A way to leave a village or a game, other than quitting.
 pub type Exit = next_valley | start_over | new_season
 
 // Something that takes the next key.
@@ -70,27 +70,18 @@ pub type App {
   claim if @notice is some(:struck(reading, _)) {
     @game.boreholes.last() == Sample { plot: @rig, depth: reading }
   }
-  // Each kind of change to the game has one step that may make it, whatever steps are added later.
-  claim every method except [start_next_valley, start_season, start_over] {
-    @valley_number == old @valley_number and @game.land() == (old @game).land()
+  // Each kind of change has one step that may make it, whatever steps are added later. `leave` may
+  // make them all, since it begins another village.
+  claim every method except [leave] {
+    @valley_number == old @valley_number
+      and @game.land() == (old @game).land()
+      and @first_valley() == (old self).first_valley()
+      and @card.format == old @card.format
   }
-  claim every method except [drill, dig_well, start_next_valley, start_season, start_over] {
-    @game == old @game
-  }
-  claim every method except [dig_well, start_next_valley, start_season, start_over] {
-    @card == old @card and @rival == old @rival
-  }
-  // Only a step that may begin another game changes where `start_over` goes back to.
-  claim every method except [start_next_valley, start_season] {
-    @first_valley() == (old self).first_valley() and @card.format == old @card.format
-  }
-  // The rig stays where the player put it, and the map that they chose stays up.
-  claim every method except [move_rig, start_next_valley, start_season, start_over] {
-    @rig == old @rig
-  }
-  claim every method except [switch_layer, dig_well, start_next_valley, start_season, start_over] {
-    @layer == old @layer
-  }
+  claim every method except [drill, dig_well, leave] { @game == old @game }
+  claim every method except [dig_well, leave] { @card == old @card and @rival == old @rival }
+  claim every method except [move_rig, leave] { @rig == old @rig }
+  claim every method except [switch_layer, dig_well, leave] { @layer == old @layer }
 
 pub fn App.new(valley_number: u32, format: Format = :single) -> App {
   claim result.is_at_start_of(valley_number, Scorecard.new(format))
@@ -106,7 +97,14 @@ pub fn App.in_valley(
 ) -> App {
   proved require not card.is_finished()
 
-  App { valley_number, game: Game.new(land, card.purse(:player)), card }
+  App.begin(valley_number, Game.new(land), card)
+}
+
+// Every village begins here. It keeps only the land of `site`, which a Game won't give out.
+fn App.begin(valley_number: u32, take site: Game, take card: Scorecard) -> App {
+  proved require not card.is_finished()
+
+  App { valley_number, game: site.with_money(card.purse(:player)), card }
 }
 
 // Every village starts alike, so the start gives no hint of the water.
@@ -292,74 +290,92 @@ pub fn App.dig_well(edit self) {
   @notice = :well_dug
 }
 
-// Goes on to the season's next village, or else to a single valley. Does nothing before the well.
-pub fn App.start_next_valley(edit self) {
-  spec next = old @valley_number +% 1
-  claim if (old @card).is_finished() {
-    self == App.new(next)
-  } else if (old self).is_well_dug() {
-    @is_at_start_of(next, old @card) and @game.land() == valley.generate(next)
-  } else {
-    self == old self
-  }
-
-  claim if not (old @card).is_finished() { @first_valley() == (old self).first_valley() }
-
-  if not @is_well_dug() { return }
-  number = @valley_number +% 1
-  card = if @card.is_finished() { Scorecard.new(:single) } else { @card }
-  self = App.in_valley(number, valley.generate(number), card)
-}
-
 pub fn App.can_start_season(self) -> Bool {
   @card.is_finished() or (@card.format is :single and not @has_progress_to_lose())
 }
 
-pub fn App.start_season(edit self) {
-  claim if (old @card).is_finished() {
-    self == App.new(old @valley_number +% 1, :season)
-  } else if old @card.format is :single and (old @game.boreholes).is_empty() {
-    @is_at_start_of(old @valley_number, Scorecard.new(:season))
-      and @game.land() == (old @game).land()
-  } else {
-    self == App { ..old self, notice: :season_refused }
-  }
-
-  if not @can_start_season() {
-    @notice = :season_refused
-  } else if @card.is_finished() {
-    self = App.new(@valley_number +% 1, :season)
-  } else {
-    self = @new_game_here(:season)
-  }
-}
-
-// Goes back to the start of this game, which for a season is its first village.
-pub fn App.start_over(edit self) {
+// Leaves this village for the start of another, or of the same one, if that exit is open.
+pub fn App.leave(edit self, exit: Exit) {
+  spec next = old @valley_number +% 1
   spec first = (old self).first_valley()
-  claim @is_at_start_of(first, Scorecard.new(old @card.format))
-  claim if App.new(first, old @card.format) returns fresh {
+
+  // After a well comes the season's next village, or else a single valley.
+  claim if exit is :next_valley {
+    if (old @card).is_finished() {
+      self == App.new(next)
+    } else if (old self).is_well_dug() {
+      @is_at_start_of(next, old @card)
+        and @game.land() == valley.generate(next)
+        and @first_valley() == first
+    } else {
+      self == old self
+    }
+  }
+
+  // A season starts after a game's last well, or in a single valley that's untouched.
+  claim if exit is :new_season {
+    if (old @card).is_finished() {
+      self == App.new(next, :season)
+    } else if old @card.format is :single and (old @game.boreholes).is_empty() {
+      @is_at_start_of(old @valley_number, Scorecard.new(:season))
+        and @game.land() == (old @game).land()
+    } else {
+      self == App { ..old self, notice: :season_refused }
+    }
+  }
+
+  // Starting over has the same ground and water, and nothing of the earlier try counts.
+  claim if exit is :start_over {
+    @is_at_start_of(first, Scorecard.new(old @card.format))
+      and @game.land()
+        == (if (old self).village_number() == 1 {
+          (old @game).land()
+        } else {
+          valley.generate(first)
+        })
+      and every who: Surveyor {
+        @card.score(who).total() == 0
+          and @card.purse(who) == if @card.format is :season { 3000 } else { 800 }
+      }
+  }
+
+  claim if exit is :start_over and App.new(first, old @card.format) returns fresh {
     if (old @game).land() == valley.generate(old @valley_number) { self == fresh }
   }
 
-  // The ground and the water are as they were, and nothing of the earlier try counts.
-  claim @game.land()
-    == if (old self).village_number() == 1 { (old @game).land() } else { valley.generate(first) }
-  claim every who: Surveyor {
-    @card.score(who).total() == 0
-      and @card.purse(who) == if @card.format is :season { 3000 } else { 800 }
+  if exit is :next_valley and not @is_well_dug() { return }
+  if exit is :new_season and not @can_start_season() {
+    @notice = :season_refused
+    return
   }
 
-  self = if @village_number() == 1 {
-    @new_game_here(@card.format)
-  } else {
-    App.new(@card.villages[0].valley_number, @card.format)
+  card = @card_after(exit)
+  (number, site) = match @other_valley_after(exit) {
+    some(other) => (other, Game.new(valley.generate(other)))
+    none => (@valley_number, @game)
+  }
+
+  self = App.begin(number, site, card)
+}
+
+fn App.card_after(self, exit: Exit) -> Scorecard {
+  match exit {
+    :next_valley => if @card.is_finished() { Scorecard.new(:single) } else { @card }
+    :new_season => Scorecard.new(:season)
+    :start_over => Scorecard.new(@card.format)
   }
 }
 
-fn App.new_game_here(take self, format: Format) -> App {
-  card = Scorecard.new(format)
-  App { valley_number: @valley_number, game: @game.with_money(card.purse(:player)), card }
+// Returns the number of the valley that an exit leads to, or none if that's this one. Then the land
+// is kept and not made again from its number, so that no key has to make water that's still hidden
+// under the rig. `no_key_peeks` relies on that.
+fn App.other_valley_after(self, exit: Exit) -> u32? {
+  match exit {
+    :new_season if not @card.is_finished() => none
+    :next_valley | :new_season => @valley_number +% 1
+    :start_over if @village_number() == 1 => none
+    :start_over => @card.villages[0].valley_number
+  }
 }
 
 // Counts from 1.

@@ -86,7 +86,7 @@ pub fn press(edit app: App, key: Key, mods: Mods) -> Response uses nothing {
   spec is_asked = (old app).prompt is some(:confirm_start_over | :confirm_leave(:start_over))
   spec is_free =
     (old app).prompt is none and not (is_paid_for or is_mid_season or is_finished_season)
-  claim (App.start_over called) == (is_r and (is_asked or is_free))
+  claim (App.leave(exit: :start_over) called) == (is_r and (is_asked or is_free))
   claim if is_r and (is_asked or is_free) {
     app.is_at_start_of((old app).first_valley(), Scorecard.new((old app).card.format))
   }
@@ -152,10 +152,10 @@ fn answer_prompt(edit app: App, prompt: Prompt, key: Key, mods: Mods) -> Respons
   match (prompt, key, mods) {
     (:confirm_well, :char('y' | 'Y'), :plain) => app.dig_well()
     (:confirm_quit, :char('q'), :plain) => return :quit
-    (:confirm_start_over, :char('r'), :plain) => app.start_over()
-    (:confirm_leave(:next_valley), :char('n'), :plain) => app.start_next_valley()
-    (:confirm_leave(:start_over), :char('r'), :plain) => app.start_over()
-    (:confirm_leave(:new_season), :char('s'), :plain) => app.start_season()
+    (:confirm_start_over, :char('r'), :plain) => app.leave(:start_over)
+    (:confirm_leave(:next_valley), :char('n'), :plain) => app.leave(:next_valley)
+    (:confirm_leave(:start_over), :char('r'), :plain) => app.leave(:start_over)
+    (:confirm_leave(:new_season), :char('s'), :plain) => app.leave(:new_season)
     (:help | :scorecard, :char('q'), :plain) => return quit_or_ask(edit app)
     (:help, :char('s'), :plain) => {
       app.close_prompt()
@@ -201,9 +201,7 @@ fn leave_or_ask(edit app: App, exit: Exit) {
   match exit {
     _ if app.is_finished_season() => app.propose_leave(exit)
     :start_over if app.has_progress_to_lose() => app.propose_start_over()
-    :start_over => app.start_over()
-    :next_valley => app.start_next_valley()
-    :new_season => app.start_season()
+    else => app.leave(exit)
   }
 }
 

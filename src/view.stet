@@ -25,7 +25,7 @@ pub fn show(edit app: App, paint: Paint) {
   claim never uses Game.drill except [keys.press]
   claim never uses Game.dig_well except [keys.press]
   claim never uses valley.generate except [keys.press]
-  claim never uses valley.generate except [App.start_next_valley, App.start_season, App.start_over]
+  claim never uses valley.generate except [App.leave]
 
   // There's no other way to get a valley's water from its number.
   claim never uses random.stream except [valley.generate]
