@@ -3,6 +3,7 @@ import ./depth { Depth }
 import ./game { Game, Refusal }
 import ./grid { Direction, Grid, Plot }
 import ./palette { Scale }
+import ./question { Question }
 import ./referee
 import ./scorecard { Format, Scorecard, Surveyor }
 import ./survey { Estimate, Sample }
@@ -27,13 +28,7 @@ pub type Notice =
 pub type Exit = next_valley | start_over | new_season
 
 // Something that takes the next key.
-pub type Prompt =
-  | help
-  | scorecard
-  | confirm_well
-  | confirm_quit
-  | confirm_start_over
-  | confirm_leave(Exit)
+pub type Prompt = help | scorecard | question(Question)
 
 pub type App {
   pub readonly valley_number: u32,
@@ -48,9 +43,14 @@ pub type App {
   // The truth and the rival's map are shown only once the well is dug, and the questions are asked
   // only while they matter.
   claim if @layer is :truth | :rival or @notice is some(:well_dug) { @is_well_dug() }
-  claim if @prompt is some(:confirm_well) { not @is_well_dug() }
-  claim if @prompt is some(:confirm_quit | :confirm_start_over) { @has_progress_to_lose() }
-  claim if @prompt is some(:confirm_leave(_)) { @is_finished_season() }
+  claim match @prompt {
+    some(:question(:dig_well)) => not @is_well_dug()
+    some(:question(:quit)) => @has_progress_to_lose()
+    some(:question(:leave(exit))) => {
+      @is_finished_season() or (exit is :start_over and @has_progress_to_lose())
+    }
+    some(:help | :scorecard) | none => true
+  }
   // The rival doesn't set foot in a valley until the player's well is dug, so it has nothing to
   // leak.
   claim (@rival is not none) == @is_well_dug()
@@ -218,29 +218,17 @@ pub fn App.drill(edit self) {
   @notice = :struck(reading, expected)
 }
 
-// There's only one well, so it takes a second key to dig it.
+// Puts the question up if it's needed now, and returns whether it did.
+pub fn App.ask(edit self, question: Question) -> Bool {
+  if not question.is_needed(self) { return false }
+  @prompt = :question(question)
+  true
+}
+
 pub fn App.propose_well(edit self) {
-  claim (@prompt is some(:confirm_well)) == not @is_well_dug()
+  claim (@prompt is some(:question(:dig_well))) == not @is_well_dug()
 
-  if @is_well_dug() { @notice = :refused(:well_is_dug) } else { @prompt = :confirm_well }
-}
-
-pub fn App.propose_quit(edit self) {
-  proved require @has_progress_to_lose()
-
-  @prompt = :confirm_quit
-}
-
-pub fn App.propose_start_over(edit self) {
-  proved require @has_progress_to_lose()
-
-  @prompt = :confirm_start_over
-}
-
-pub fn App.propose_leave(edit self, exit: Exit) {
-  proved require @is_finished_season()
-
-  @prompt = :confirm_leave(exit)
+  if not @ask(:dig_well) { @notice = :refused(:well_is_dug) }
 }
 
 pub fn App.open_help(edit self) { @prompt = :help }
@@ -251,7 +239,7 @@ pub fn App.close_prompt(edit self) { @prompt = none }
 
 // Does nothing unless the player has just been asked.
 pub fn App.dig_well(edit self) {
-  claim if old @prompt is some(:confirm_well) {
+  claim if old @prompt is some(:question(:dig_well)) {
     @game.well == old @rig and @layer is :truth and @notice is some(:well_dug) and @prompt is none
   } else {
     self == old self
@@ -260,13 +248,13 @@ pub fn App.dig_well(edit self) {
   claim @game.money == old @game.money and @game.boreholes == old @game.boreholes
 
   // The rival's play comes from the valley, its own purse and the villages left, and nothing else.
-  claim if old @prompt is some(:confirm_well) {
+  claim if old @prompt is some(:question(:dig_well)) {
     @rival
       == referee.play_rival(@game.land(), (old @card).purse(:rival), (old @card).villages_left())
   }
 
   // The village goes on the scorecard, after those that were there.
-  claim if old @prompt is some(:confirm_well) {
+  claim if old @prompt is some(:question(:dig_well)) {
     @card.format == old @card.format
       and @card.villages.last() is some(village)
       and @card.villages == old @card.villages + [village]
@@ -274,7 +262,7 @@ pub fn App.dig_well(edit self) {
       and village.is_record_of(@valley_number, @game, theirs)
   }
 
-  if @prompt is not some(:confirm_well) { return }
+  if @prompt is not some(:question(:dig_well)) { return }
   @prompt = none
   @game.dig_well(@rig) catch reason {
     @notice = :refused(reason)

@@ -2,6 +2,7 @@
 import extra/tui { Key, Mods }
 import ./app { App, Exit, Prompt }
 import ./grid { Direction }
+import ./question { Question }
 import ./scorecard { Scorecard }
 import ./status
 import ./valley
@@ -69,21 +70,22 @@ pub fn press(edit app: App, key: Key, mods: Mods) -> Response uses nothing {
   }
 
   // Only n, r or s asks that, and at the question, another key can only cancel.
-  claim if app.prompt is some(:confirm_leave(exit)) and result is not :passed_on {
+  claim if app.prompt is some(:question(:leave(exit))) and result is not :passed_on {
     exit_for(key, mods) == exit
   }
 
-  spec is_staying = (old app).prompt is some(:confirm_leave(exit)) and exit_for(key, mods) != exit
+  spec is_staying =
+    (old app).prompt is some(:question(:leave(exit))) and exit_for(key, mods) != exit
   claim if is_staying { result is not :quit and app.card == (old app).card }
 
   // Only a plain q quits, or asks whether to. At that question, another key can only cancel.
   spec is_q = key is :char('q') and mods is :plain
   claim if not is_q {
-    result is not :quit and (app.prompt is not some(:confirm_quit) or result is :passed_on)
+    result is not :quit and (app.prompt is not some(:question(:quit)) or result is :passed_on)
   }
 
   // Only a plain r starts over. It does so at its own question, or if there's nothing to lose.
-  spec is_asked = (old app).prompt is some(:confirm_start_over | :confirm_leave(:start_over))
+  spec is_asked = (old app).prompt is some(:question(:leave(:start_over)))
   spec is_free =
     (old app).prompt is none and not (is_paid_for or is_mid_season or is_finished_season)
   claim (App.leave(exit: :start_over) called) == (is_r and (is_asked or is_free))
@@ -93,7 +95,7 @@ pub fn press(edit app: App, key: Key, mods: Mods) -> Response uses nothing {
 
   claim if result is :passed_on { app == old app }
   spec is_canceled =
-    (old app).prompt is some(:confirm_quit) or (is_asked and not is_r) or is_staying
+    (old app).prompt is some(:question(:quit)) or (is_asked and not is_r) or is_staying
   claim if is_canceled and result is :handled {
     app.prompt is none
       and (app.game, app.rig, app.layer, app.notice)
@@ -148,38 +150,33 @@ fn answer_prompt(edit app: App, prompt: Prompt, key: Key, mods: Mods) -> Respons
   if mods is :ctrl and key is :char('c' | 'z' | 'l') { return :passed_on }
   if prompt is :help | :scorecard and key is :page_up | :page_down { return :passed_on }
 
-  // Esc and then a quick y arrive as Alt-y, which mustn't dig the well.
   match (prompt, key, mods) {
-    (:confirm_well, :char('y' | 'Y'), :plain) => app.dig_well()
-    (:confirm_quit, :char('q'), :plain) => return :quit
-    (:confirm_start_over, :char('r'), :plain) => app.leave(:start_over)
-    (:confirm_leave(:next_valley), :char('n'), :plain) => app.leave(:next_valley)
-    (:confirm_leave(:start_over), :char('r'), :plain) => app.leave(:start_over)
-    (:confirm_leave(:new_season), :char('s'), :plain) => app.leave(:new_season)
-    (:help | :scorecard, :char('q'), :plain) => return quit_or_ask(edit app)
+    (:question(question), _, _) if question.is_agreed_by(key, mods) => carry_out(edit app, question)
+    (:help | :scorecard, :char('q'), :plain) => ask_or_carry_out(edit app, :quit)
     (:help, :char('s'), :plain) => {
       app.close_prompt()
-      leave_or_ask(edit app, :new_season)
+      ask_or_carry_out(edit app, :leave(:new_season))
     }
-    else => app.close_prompt()
+    else => {
+      app.close_prompt()
+      :handled
+    }
   }
-
-  :handled
 }
 
 fn handle_keys(edit app: App, key: Key, mods: Mods) -> Response {
-  claim never uses App.dig_well
+  claim App.dig_well never called
 
   match (key, mods) {
     (:char('d' | ' '), :plain) => app.drill()
     (:char('v') | :tab, :plain) => app.switch_layer()
     (:char('w'), :plain) => app.propose_well()
-    (:char('n'), :plain) => leave_or_ask(edit app, :next_valley)
-    (:char('s'), :plain) => leave_or_ask(edit app, :new_season)
-    (:char('r'), :plain) => leave_or_ask(edit app, :start_over)
+    (:char('n'), :plain) => return ask_or_carry_out(edit app, :leave(:next_valley))
+    (:char('s'), :plain) => return ask_or_carry_out(edit app, :leave(:new_season))
+    (:char('r'), :plain) => return ask_or_carry_out(edit app, :leave(:start_over))
     (:char('t'), :plain) => app.open_scorecard()
     (:char('?'), :plain) => app.open_help()
-    (:char('q'), :plain) => return quit_or_ask(edit app)
+    (:char('q'), :plain) => return ask_or_carry_out(edit app, :quit)
     else => {
       (direction, steps) = movement_for(key, mods) else return :passed_on
       app.move_rig(direction, steps)
@@ -189,20 +186,18 @@ fn handle_keys(edit app: App, key: Key, mods: Mods) -> Response {
   :handled
 }
 
-// q is next to w, so it may have been a slip.
-fn quit_or_ask(edit app: App) -> Response {
-  if not app.has_progress_to_lose() { return :quit }
-  app.propose_quit()
-  :handled
+fn ask_or_carry_out(edit app: App, step: Question) -> Response {
+  if app.ask(step) { :handled } else { carry_out(edit app, step) }
 }
 
-// These may have been slips too: r is next to d and t, and n follows a season's first four wells.
-fn leave_or_ask(edit app: App, exit: Exit) {
-  match exit {
-    _ if app.is_finished_season() => app.propose_leave(exit)
-    :start_over if app.has_progress_to_lose() => app.propose_start_over()
-    else => app.leave(exit)
+fn carry_out(edit app: App, step: Question) -> Response {
+  match step {
+    :dig_well => app.dig_well()
+    :quit => return :quit
+    :leave(exit) => app.leave(exit)
   }
+
+  :handled
 }
 
 // Returns which way this key moves the rig, and by how many plots.

@@ -50,20 +50,20 @@ test "whatever is typed, only y at the question digs, and only n, s or r starts 
     session.send_event(event)
     _ = render(edit session, edit app, :in_shades)
 
-    is_yes = was.prompt is some(:confirm_well) and event is :key(:char('y' | 'Y'), :plain)
+    is_yes = was.prompt is some(:question(:dig_well)) and event is :key(:char('y' | 'Y'), :plain)
     is_n = was.prompt is none and event is :key(:char('n'), :plain)
     is_s = was.prompt is none | some(:help) and event is :key(:char('s'), :plain)
     has_five_rows = was.card.villages.size == 5
     is_next = if has_five_rows {
-      (was.prompt, event) is (some(:confirm_leave(:next_valley)), :key(:char('n'), :plain))
-        | (some(:confirm_leave(:new_season)), :key(:char('s'), :plain))
+      (was.prompt, event) is (some(:question(:leave(:next_valley))), :key(:char('n'), :plain))
+        | (some(:question(:leave(:new_season))), :key(:char('s'), :plain))
     } else {
       (is_n and was.is_well_dug()) or (is_s and was.card.is_finished())
     }
 
     is_r = event is :key(:char('r'), :plain)
     is_free = was.prompt is none and not was.has_progress_to_lose() and not has_five_rows
-    if is_r and (is_free or was.prompt is some(:confirm_start_over | :confirm_leave(:start_over))) {
+    if is_r and (is_free or was.prompt is some(:question(:leave(:start_over)))) {
       expect app.valley_number == was.valley_number - u32(was.village_number() - 1)
       expect app.game.well is none and app.game.boreholes.is_empty()
       continue

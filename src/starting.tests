@@ -1,5 +1,5 @@
 // The keys that begin another village or another game: n, s and r. What they ask first is in
-// questions.tests.
+// question.tests.
 import extra/term_ui as ui
 import ./app { App }
 import ./player {

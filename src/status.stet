@@ -5,22 +5,7 @@ import ./game { Outcome, Refusal }
 import ./survey { Estimate }
 
 pub fn line(app: App) -> Text {
-  if app.prompt is some(:confirm_well) { return "Dig the well here? {describe_water(app)}" }
-  if app.prompt is some(:confirm_quit) {
-    return match app.card.format {
-      :single => "Quit and abandon this survey?"
-      :season => "Quit and abandon this season?"
-    }
-  }
-
-  if app.prompt is some(:confirm_start_over) {
-    return match app.card.format {
-      :single => "Start over and abandon this survey?"
-      :season => "Start over and abandon this season?"
-    }
-  }
-
-  if app.prompt is some(:confirm_leave(_)) { return "Leave this season and lose its scorecard?" }
+  if app.prompt is some(:question(question)) { return question.wording(app) }
 
   match app.notice {
     some(:struck(reading, expected)) => describe_strike(app, reading, expected)
@@ -78,7 +63,7 @@ fn describe_plot(app: App) -> Text {
 }
 
 // Says what's known of the water under the rig.
-fn describe_water(app: App) -> Text {
+pub fn describe_water(app: App) -> Text {
   guess = app.estimates().map(estimates => estimate_text(estimates.at(app.rig)))
   truth = app.game.outcome().map(outcome => depth.text(outcome.water.at(app.rig)))
   match (truth, guess) {

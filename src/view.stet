@@ -187,21 +187,8 @@ fn who_leads(app: App) -> Text? {
   if app.is_well_dug() { app.card.who_leads() } else { none }
 }
 
-pub fn key_hints(app: App) -> Str {
-  if app.prompt is some(:confirm_well) {
-    return "y dig it and end the survey  any other key cancels"
-  }
-
-  if app.prompt is some(:confirm_quit) { return "q quit  any other key cancels" }
-  if app.prompt is some(:confirm_start_over) { return "r start over  any other key cancels" }
-  if app.prompt is some(:confirm_leave(exit)) {
-    return match exit {
-      :next_valley => "n next valley  any other key cancels"
-      :start_over => "r start over  any other key cancels"
-      :new_season => "s new season  any other key cancels"
-    }
-  }
-
+pub fn key_hints(app: App) -> Text {
+  if app.prompt is some(:question(question)) { return question.key_hints() }
   if app.card.is_finished() { return "v maps  t card  n next  r again  ? help  q quit" }
   if app.is_well_dug() { return "v maps  t card  n next  ? help  q quit" }
   if app.can_start_season() {
