@@ -92,3 +92,20 @@ test "each of the rival's readings is the true depth and its estimate there, and
   expect app.card.villages[0].rival.spent == spent and 0 < spent <= 800
   expect app.card.purse(:rival) == 800 - spent
 }
+
+test "README.md's first game runs as it's shown" {
+  var app = App.new(7)
+  app.open_help()
+  for (keys, line) in [
+    ("\rd", "Water at 33.9 m. Drill somewhere else to see which way it slopes."),
+    ("HHd", "Water at 9.1 m, where the map said 33.9 m ± 17.3 m. Your best yet!"),
+    ("w", "Dig the well here? Estimated depth 9.1 m ± 0.0 m."),
+    ("y", "The village rejoices! Your well is 9.1 m deep, and the best site is 8.8 m."),
+  ] {
+    expect screen_after(edit app, keys).lines()[22] == " {line}"
+  }
+
+  screen = screen_after(edit app, "")
+  expect screen.lines()[0].ends_with("Score 1508: 1418 depth + 90 money")
+  expect screen.lines()[23].starts_with(" Rival won  ")
+}
