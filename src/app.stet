@@ -314,17 +314,15 @@ pub fn App.leave(edit self, exit: Exit) {
 
   // Starting over has the same ground and water, and nothing of the earlier try counts.
   claim if exit is :start_over {
-    @is_at_start_of(first, Scorecard.new(old @card.format))
-      and @game.land()
-        == (if (old self).village_number() == 1 {
-          (old @game).land()
-        } else {
-          valley.generate(first)
-        })
-      and every who: Surveyor {
-        @card.score(who).total() == 0
-          and @card.purse(who) == if @card.format is :season { 3000 } else { 800 }
-      }
+    @is_at_start_of(first, Scorecard.new(old @card.format)) and every who: Surveyor {
+      @card.score(who).total() == 0
+        and @card.purse(who) == if @card.format is :season { 3000 } else { 800 }
+    }
+  }
+
+  claim if exit is :start_over {
+    @game.land()
+      == if (old self).village_number() == 1 { (old @game).land() } else { valley.generate(first) }
   }
 
   claim if exit is :start_over and App.new(first, old @card.format) returns fresh {
@@ -355,8 +353,8 @@ fn App.card_after(self, exit: Exit) -> Scorecard {
 }
 
 // Returns the number of the valley that an exit leads to, or none if that's this one. Then the land
-// is kept and not made again from its number, so that no key has to make water that's still hidden
-// under the rig. `no_key_peeks` relies on that.
+// is kept and not made again, which is quicker, and lets `no_key_peeks` show that the key learns
+// nothing from the valley's number.
 fn App.other_valley_after(self, exit: Exit) -> u32? {
   match exit {
     :new_season if not @card.is_finished() => none
